@@ -1,0 +1,13 @@
+# Notes
+
+## Open questions
+- SPEC.md asks for two, three or four element types. Stet has no variadic generics and no empty variant, so there is one type with four lanes, whose last two default to `Unused`. No item can be put in an unused lane, but a `match` on an item still needs an arm for it. Would separate types for two and three lanes be worth three copies of the interface?
+- "The latest item of one kind before a position" is read as strictly before: the item at that position doesn't count.
+
+## Rules that must always hold
+1. Reading by position gives me what a plain list of variants would, after any inserts and removals.
+2. Each lane holds all my items of its kind and no others, in that list's order.
+3. An overall position and the lane index that it translates to name the same item, in both directions.
+4. The latest item of a kind before a position is the nearest one, and I'm told there's none only if there is none.
+5. Batches give me every item once, in order, and no batch is empty or could be longer.
+6. A replacement lane is accepted exactly when its length matches the tags. It changes no other lane and no order, and a refused one changes nothing.

@@ -1,0 +1,3 @@
+// One ordered sequence of two, three or four kinds of item, stored as a dense list for each kind.
+
+pub module
