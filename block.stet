@@ -1,0 +1,66 @@
+// Sixty-four tags in two machine words, so that counting, searching and shifting them takes a few
+// instructions.
+
+// Names a lane. A tag is the Kind of one item.
+pub type Kind = a | b | c | d
+
+pub const width = 64
+
+pub type Offset = Int where 0 <= it < width
+
+// Bit i of `low` and bit i of `high` are the two bits of tag i. A new block is all `:a`.
+pub type Block { low: u64 = 0, high: u64 = 0 }
+
+pub fn Block.get(self, offset: Offset) -> Kind {
+  if has_bit(@high, offset) {
+    if has_bit(@low, offset) { :d } else { :c }
+  } else {
+    if has_bit(@low, offset) { :b } else { :a }
+  }
+}
+
+// Moves the tags from `offset` on up by one, and returns the one that falls off the end.
+pub fn Block.insert(edit self, offset: Offset, kind: Kind) -> Kind {
+  last = @get(width - 1)
+  @low = with_bit_inserted(@low, offset, low_bit(kind))
+  @high = with_bit_inserted(@high, offset, high_bit(kind))
+  last
+}
+
+// Removes and returns the tag at `offset`. The later ones move down, and `last` fills the end.
+pub fn Block.remove(edit self, offset: Offset, last: Kind) -> Kind {
+  removed = @get(offset)
+  @low = with_bit_removed(@low, offset, low_bit(last))
+  @high = with_bit_removed(@high, offset, high_bit(last))
+  removed
+}
+
+pub fn Block.count(self, kind: Kind) -> Int { @matches(kind).count_ones() }
+
+pub fn Block.count_before(self, kind: Kind, offset: Offset) -> Int {
+  (@matches(kind) & bits_below(offset)).count_ones()
+}
+
+// Has a bit set for each tag of this kind.
+fn Block.matches(self, kind: Kind) -> u64 {
+  // Subtracting 1 turns a 0 into all ones, which flips the word without a branch.
+  (@low ^ (low_bit(kind) -% 1)) & (@high ^ (high_bit(kind) -% 1))
+}
+
+fn low_bit(kind: Kind) -> u64 { u64(Int(kind)) & 1 }
+
+fn high_bit(kind: Kind) -> u64 { u64(Int(kind)) >> 1 }
+
+fn has_bit(word: u64, offset: Offset) -> Bool { ((word >> offset) & 1) == 1 }
+
+fn bits_below(offset: Offset) -> u64 { (u64(1) << offset) - 1 }
+
+fn with_bit_inserted(word: u64, offset: Offset, bit: u64) -> u64 {
+  below = bits_below(offset)
+  (word & below) | (bit <<% offset) | ((word & ~below) <<% 1)
+}
+
+fn with_bit_removed(word: u64, offset: Offset, last_bit: u64) -> u64 {
+  below = bits_below(offset)
+  (word & below) | ((word >> 1) & ~below) | (last_bit <<% (width - 1))
+}

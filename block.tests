@@ -1,0 +1,25 @@
+fn Block.list(self) -> List<Kind> { List.filled_by(width, offset => @get(offset)) }
+
+test "a new block is all of the first kind" { expect Block {}.list() == List.filled(width, Kind.a) }
+
+test "inserting pushes the last tag out" (start: Block, offset: Offset, kind: Kind) {
+  var block = copy start, model = start.list()
+  model.insert(offset, kind)
+  expect block.insert(offset, kind) == model.pop()
+  expect block.list() == model
+}
+
+test "removing pulls a new last tag in" (start: Block, offset: Offset, last: Kind) {
+  var block = copy start, model = start.list()
+  model.push(last)
+  expect block.remove(offset, last) == model.remove(offset)
+  expect block.list() == model
+}
+
+test "counts agree with a scan" (block: Block, kind: Kind) {
+  model = block.list()
+  expect block.count(kind) == model.count(tag => tag == kind)
+  for offset in 0..width {
+    expect block.count_before(kind, offset) == model[..offset].count(tag => tag == kind)
+  }
+}
