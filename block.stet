@@ -8,8 +8,11 @@ pub const width = 64
 
 pub type Offset = Int where 0 <= it < width
 
-// Bit i of `low` and bit i of `high` are the two bits of tag i. A new block is all `:a`.
-pub type Block { low: u64 = 0, high: u64 = 0 }
+// Bit i of `low` and bit i of `high` are the two bits of tag i.
+pub type Block { low: u64, high: u64 }
+
+// A new block is all `:a`.
+pub fn Block.new() -> Block { Block { low: 0, high: 0 } }
 
 pub fn Block.get(self, offset: Offset) -> Kind {
   if has_bit(@high, offset) {

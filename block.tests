@@ -1,6 +1,8 @@
 fn Block.list(self) -> List<Kind> { List.filled_by(width, offset => @get(offset)) }
 
-test "a new block is all of the first kind" { expect Block {}.list() == List.filled(width, Kind.a) }
+test "a new block is all of the first kind" {
+  expect Block.new().list() == List.filled(width, Kind.a)
+}
 
 test "inserting pushes the last tag out" (start: Block, offset: Offset, kind: Kind) {
   var block = copy start, model = start.list()
