@@ -11,6 +11,8 @@ pub type Offset = Int where 0 <= it < width
 // Bit i of `low` and bit i of `high` are the two bits of tag i.
 pub type Block { low: u64, high: u64 }
 
+pub Block is Equal
+
 // A new block is all `:a`.
 pub fn Block.new() -> Block { Block { low: 0, high: 0 } }
 

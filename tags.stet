@@ -7,11 +7,13 @@
 import ./block { Block, Kind, width }
 
 // `before` is indexed by kind.
-type CountedBlock { tags: Block, before: [Int; 4] }
+data CountedBlock { tags: Block, before: [Int; 4] }
 
 // The last block always has room, so every position up to and including `size` has a block. Its
 // spare tags are all `:a`, so equal sequences have equal fields.
 pub type Tags { blocks: List<CountedBlock>, pub readonly size: Size }
+
+pub Tags is Equal
 
 pub fn Tags.new() -> Tags {
   Tags { blocks: [CountedBlock { tags: Block.new(), before: [0; 4] }], size: 0 }

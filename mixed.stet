@@ -1,0 +1,127 @@
+// One ordered sequence of two, three or four kinds of item, stored as a dense list for each kind.
+//
+// A *position* counts through the whole sequence, and an *index* counts through one lane. Both
+// start at 0.
+
+pub module
+
+import ./block
+import ./tags { Tags }
+
+// Names a lane: `:a`, `:b`, `:c` or `:d`, in the order of the type's arguments.
+pub type Kind = block.Kind
+
+// The type of a lane that isn't needed. Nobody can make one, so such a lane is always empty.
+pub type Unused { sealed_off: () }
+
+pub Unused is Equal
+
+// One item, with the lane that it belongs in.
+pub type Item<A, B, C = Unused, D = Unused> = a(A) | b(B) | c(C) | d(D)
+
+pub fn Item.kind(self) -> Kind {
+  match self {
+    :a(_) => :a
+    :b(_) => :b
+    :c(_) => :c
+    :d(_) => :d
+  }
+}
+
+// The nth tag of a kind stands for the nth item of that kind's lane.
+pub type Lanes<A: Owned, B: Owned, C: Owned = Unused, D: Owned = Unused> {
+  tags: Tags,
+  a: List<A>,
+  b: List<B>,
+  c: List<C>,
+  d: List<D>,
+}
+
+// Two sequences are equal if they have equal items in the same order.
+pub Lanes is Equal
+
+pub fn Lanes.new() -> Lanes<A, B, C, D> { Lanes { tags: Tags.new(), a: [], b: [], c: [], d: [] } }
+
+pub fn Lanes.of(take items: List<Item<A, B, C, D>>) -> Lanes<A, B, C, D> {
+  var lanes = Lanes<A, B, C, D>.new()
+  for item in take items { lanes.push(item) }
+  lanes
+}
+
+pub fn Lanes.size(self) -> Size { @tags.size }
+
+pub fn Lanes.is_empty(self) -> Bool { @tags.size == 0 }
+
+// Returns the number of items in one lane.
+pub fn Lanes.count(self, kind: Kind) -> Size {
+  match kind {
+    :a => @a.size
+    :b => @b.size
+    :c => @c.size
+    :d => @d.size
+  }
+}
+
+// Borrows the item at a position, or returns none if there's no such position.
+pub fn Lanes.get(self, position: Int) -> Item<read A, read B, read C, read D>? {
+  if not (0 <= position < @tags.size) { return none }
+  kind = @tags.get(position)
+  index = @tags.count_before(kind, position)
+  match kind {
+    :a => :a(@a[index])
+    :b => :b(@b[index])
+    :c => :c(@c[index])
+    :d => :d(@d[index])
+  }
+}
+
+pub fn Lanes.push(edit self, take item: Item<A, B, C, D>) { @insert(@tags.size, item) }
+
+// Puts an item at a position, and moves the later ones up. The position may be the size.
+pub fn Lanes.insert(edit self, position: Int, take item: Item<A, B, C, D>) {
+  require 0 <= position <= @size()
+
+  kind = item.kind()
+  index = @tags.count_before(kind, position)
+  @tags.insert(position, kind)
+  match take item {
+    :a(value) => @a.insert(index, value)
+    :b(value) => @b.insert(index, value)
+    :c(value) => @c.insert(index, value)
+    :d(value) => @d.insert(index, value)
+  }
+}
+
+// Takes out the item at a position, and moves the later ones down.
+pub fn Lanes.remove(edit self, position: Int) -> ignorable Item<A, B, C, D> {
+  require 0 <= position < @size()
+
+  kind = @tags.get(position)
+  index = @tags.count_before(kind, position)
+  @tags.remove(position)
+  match kind {
+    :a => :a(@a.remove(index))
+    :b => :b(@b.remove(index))
+    :c => :c(@c.remove(index))
+    :d => :d(@d.remove(index))
+  }
+}
+
+// Copies the items out, in their overall order.
+pub fn Lanes.to_list<A: Owned + Copy, B: Owned + Copy, C: Owned + Copy, D: Owned + Copy>(
+  self,
+) -> List<Item<A, B, C, D>> {
+  var items = List<Item<A, B, C, D>>()
+  for position in 0..@tags.size {
+    kind = @tags.get(position)
+    index = @tags.count_before(kind, position)
+    items.push(match kind {
+      :a => :a(@a[index])
+      :b => :b(@b[index])
+      :c => :c(@c[index])
+      :d => :d(@d[index])
+    })
+  }
+
+  items
+}

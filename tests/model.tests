@@ -1,0 +1,50 @@
+// Runs generated edits on both the package and a plain list of variants, for other tests to
+// compare.
+
+import mixed { Item, Kind, Lanes }
+
+pub type Sample = Lanes<Int, Text, Int, List<Int>>
+pub type SampleItem = Item<Int, Text, Int, List<Int>>
+
+// Each step repeats, since single items would seldom fill a block of tags. A place is taken modulo
+// the size.
+pub type Repeats = Int where 1 <= it <= 100
+pub type Step = push(Kind, Repeats) | insert(Kind, u16, Repeats) | remove(u16, Repeats)
+pub type Steps = List<Step> where it.size <= 12
+
+pub fn item_of(kind: Kind, serial: Int) -> SampleItem {
+  match kind {
+    :a => :a(serial)
+    :b => :b("{serial}")
+    :c => :c(serial)
+    :d => :d([serial])
+  }
+}
+
+pub fn is_of(item: SampleItem, kind: Kind) -> Bool { item.name == kind.name }
+
+// Every item is different, so two that changed places would be noticed.
+pub fn run(steps: Steps) -> (Sample, List<SampleItem>) {
+  var lanes = Sample.new(), model = List<SampleItem>(), serial = 0
+  for step in steps {
+    match step {
+      :push(kind, repeats) => for _ in 0..repeats {
+        serial += 1
+        lanes.push(item_of(kind, serial))
+        model.push(item_of(kind, serial))
+      }
+      :insert(kind, place, repeats) => for _ in 0..repeats {
+        serial += 1
+        position = Int(place) % (model.size + 1)
+        lanes.insert(position, item_of(kind, serial))
+        model.insert(position, item_of(kind, serial))
+      }
+      :remove(place, repeats) => for _ in 0..min(repeats, model.size) {
+        position = Int(place) % model.size
+        expect lanes.remove(position) == model.remove(position)
+      }
+    }
+  }
+
+  (lanes, model)
+}

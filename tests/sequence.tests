@@ -1,0 +1,58 @@
+import mixed { Item, Kind, Lanes }
+import ./model { Sample, SampleItem, Steps, is_of, run }
+
+fn copy_at(lanes: Sample, position: Int) -> SampleItem? {
+  match try lanes.get(position) {
+    :a(value) => :a(value)
+    :b(value) => :b(value)
+    :c(value) => :c(value)
+    :d(value) => :d(value)
+  }
+}
+
+test "reading by position matches a plain list" (steps: Steps) {
+  (lanes, model) = run(steps)
+  expect lanes.size() == model.size and lanes.is_empty() == model.is_empty()
+  for position, item in model { expect copy_at(lanes, position) == item }
+  expect lanes.get(model.size) is none
+  expect lanes.to_list() == model
+  for kind in Kind.all {
+    expect lanes.count(kind) == model.count(item => is_of(item, kind))
+  }
+}
+
+test "sequences with the same items are equal, however they were made" (steps: Steps) {
+  (lanes, model) = run(steps)
+  expect lanes == Sample.of(model)
+}
+
+test "the same lanes in another order aren't equal" {
+  expect Lanes<Int, Int>.of([:a(1), :b(2)]) != Lanes<Int, Int>.of([:b(2), :a(1)])
+}
+
+test "two lanes are enough" {
+  var lanes = Lanes<Int, Text>.of([:a(1), :a(2)])
+  lanes.insert(1, :b("and"))
+  expect lanes.remove(0) == :a(1)
+  expect lanes.to_list() == [:b("and"), :a(2)]
+  expect lanes.count(:c) == 0 and lanes.count(:d) == 0
+}
+
+test "three lanes may hold the same type" {
+  lanes = Lanes<Int, Int, Int>.of([:c(7), :a(7), :b(7)])
+  expect lanes.get(0) is some(:c(7)) and lanes.get(1) is some(:a(7))
+}
+
+test "there's nothing to read outside the sequence" {
+  lanes = Lanes<Int, Text>.of([:a(1)])
+  expect lanes.get(each(Int.min_value(), -1, 1, 64, Int.max_value())) is none
+}
+
+unique type Ticket { number: Int }
+
+test "items needn't be copyable" {
+  var lanes = Lanes<Ticket, Text>.new()
+  lanes.push(:a(Ticket { number: 7 }))
+  expect lanes.get(0) is some(:a(ticket)) and ticket.number == 7
+  expect lanes.remove(0) is :a(removed) and removed.number == 7
+}
