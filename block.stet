@@ -46,6 +46,18 @@ pub fn Block.count_before(self, kind: Kind, offset: Offset) -> Int {
   (@matches(kind) & bits_below(offset)).count_ones()
 }
 
+// Finds the tag of this kind that has `index` others before it.
+pub fn Block.offset_of(self, kind: Kind, index: Int) -> Offset {
+  require 0 <= index < @count(kind)
+
+  var offset = 0
+  for step in [32, 16, 8, 4, 2, 1] {
+    if @count_before(kind, offset + step) <= index { offset += step }
+  }
+
+  offset
+}
+
 // Has a bit set for each tag of this kind.
 fn Block.matches(self, kind: Kind) -> u64 {
   // Subtracting 1 turns a 0 into all ones, which flips the word without a branch.

@@ -25,3 +25,10 @@ test "counts agree with a scan" (block: Block, kind: Kind) {
     expect block.count_before(kind, offset) == model[..offset].count(tag => tag == kind)
   }
 }
+
+test "each tag is found by its kind and index" (block: Block) {
+  model = block.list()
+  for offset, kind in model {
+    expect block.offset_of(kind, model[..offset].count(tag => tag == kind)) == offset
+  }
+}

@@ -28,6 +28,10 @@ pub fn Item.kind(self) -> Kind {
   }
 }
 
+// Where an item is, both in the whole sequence and in its lane. An insert or a removal before the
+// item makes this out of date.
+pub data Location { position: Size, kind: Kind, index: Size }
+
 // The nth tag of a kind stands for the nth item of that kind's lane.
 pub type Lanes<A: Owned, B: Owned, C: Owned = Unused, D: Owned = Unused> {
   tags: Tags,
@@ -64,15 +68,34 @@ pub fn Lanes.count(self, kind: Kind) -> Size {
 
 // Borrows the item at a position, or returns none if there's no such position.
 pub fn Lanes.get(self, position: Int) -> Item<read A, read B, read C, read D>? {
-  if not (0 <= position < @tags.size) { return none }
-  kind = @tags.get(position)
-  index = @tags.count_before(kind, position)
+  Location { kind, index, .. } = try @locate(position)
   match kind {
     :a => :a(@a[index])
     :b => :b(@b[index])
     :c => :c(@c[index])
     :d => :d(@d[index])
   }
+}
+
+// Says which lane a position's item is in, and where, or returns none if there's no such position.
+pub fn Lanes.locate(self, position: Int) -> Location? {
+  if not (0 <= position < @tags.size) { return none }
+  kind = @tags.get(position)
+  Location { position, kind, index: @tags.count_before(kind, position) }
+}
+
+// Returns the position of a lane's item, or none if the lane has no such index.
+pub fn Lanes.position_of(self, kind: Kind, index: Int) -> Size? {
+  if not (0 <= index < @count(kind)) { return none }
+  @tags.position_of(kind, index)
+}
+
+// Counts the items of one kind before a position, which may be the size. Two such counts give the
+// part of a lane that lies between two positions.
+pub fn Lanes.count_before(self, kind: Kind, position: Int) -> Size {
+  require 0 <= position <= @size()
+
+  @tags.count_before(kind, position)
 }
 
 pub fn Lanes.push(edit self, take item: Item<A, B, C, D>) { @insert(@tags.size, item) }

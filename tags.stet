@@ -32,6 +32,22 @@ pub fn Tags.count_before(self, kind: Kind, position: Int) -> Int {
   block.before[Int(kind)] + block.tags.count_before(kind, position % width)
 }
 
+// Finds the tag of this kind that has `index` others before it.
+pub fn Tags.position_of(self, kind: Kind, index: Int) -> Int {
+  require 0 <= index < @count_before(kind, @size)
+
+  // The tag is in the last block that has at most `index` before it.
+  var first = 0, candidates = @blocks.size
+  while candidates > 1 {
+    half = candidates / 2
+    if @blocks[first + half].before[Int(kind)] <= index { first += half }
+    candidates -= half
+  }
+
+  block = @blocks[first]
+  first * width + block.tags.offset_of(kind, index - block.before[Int(kind)])
+}
+
 pub fn Tags.insert(edit self, position: Int, kind: Kind) {
   require 0 <= position <= @size
 
