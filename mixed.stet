@@ -32,6 +32,15 @@ pub fn Item.kind(self) -> Kind {
 // item makes this out of date.
 pub data Location { position: Size, kind: Kind, index: Size }
 
+// A replacement lane didn't have one item for each tag of its kind.
+pub data WrongLength { kind: Kind, expected: Size, given: Size }
+
+WrongLength is Shown {
+  fn text(self) -> LogLine {
+    "lane {@kind.name} has length {@expected}, but its replacement has length {@given}"
+  }
+}
+
 // The nth tag of a kind stands for the nth item of that kind's lane.
 pub type Lanes<A: Owned, B: Owned, C: Owned = Unused, D: Owned = Unused> {
   tags: Tags,
@@ -128,6 +137,42 @@ pub fn Lanes.remove(edit self, position: Int) -> ignorable Item<A, B, C, D> {
     :c => :c(@c.remove(index))
     :d => :d(@d.remove(index))
   }
+}
+
+// Lends a whole lane, in the sequence's order. If the sequence can be changed then so can these
+// items, but their number can't. The other three work the same way.
+pub fn Lanes.lane_a(self) -> edit [A] { @a[..] }
+
+pub fn Lanes.lane_b(self) -> edit [B] { @b[..] }
+
+pub fn Lanes.lane_c(self) -> edit [C] { @c[..] }
+
+pub fn Lanes.lane_d(self) -> edit [D] { @d[..] }
+
+// Gives a lane's positions to new items, in order, and returns the old ones. It fails, and changes
+// nothing, unless there's exactly one for each position. The other three work the same way.
+pub fn Lanes.replace_a(edit self, take items: List<A>) -> ignorable List<A> fails WrongLength {
+  replace_lane(edit @a, :a, items)
+}
+
+pub fn Lanes.replace_b(edit self, take items: List<B>) -> ignorable List<B> fails WrongLength {
+  replace_lane(edit @b, :b, items)
+}
+
+pub fn Lanes.replace_c(edit self, take items: List<C>) -> ignorable List<C> fails WrongLength {
+  replace_lane(edit @c, :c, items)
+}
+
+pub fn Lanes.replace_d(edit self, take items: List<D>) -> ignorable List<D> fails WrongLength {
+  replace_lane(edit @d, :d, items)
+}
+
+fn replace_lane<T: Owned>(edit lane: List<T>, kind: Kind, take items: List<T>) -> List<T> {
+  if items.size != lane.size {
+    fail WrongLength { kind, expected: lane.size, given: items.size }
+  }
+
+  replace(edit lane, items)
 }
 
 // Copies the items out, in their overall order.
