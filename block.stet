@@ -58,6 +58,11 @@ pub fn Block.offset_of(self, kind: Kind, index: Int) -> Offset {
   offset
 }
 
+pub fn Block.latest_before(self, kind: Kind, offset: Offset) -> Offset? {
+  earlier = @matches(kind) & bits_below(offset)
+  if earlier == 0 { none } else { width - 1 - earlier.leading_zeros() }
+}
+
 // Has a bit set for each tag of this kind.
 fn Block.matches(self, kind: Kind) -> u64 {
   // Subtracting 1 turns a 0 into all ones, which flips the word without a branch.

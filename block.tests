@@ -32,3 +32,10 @@ test "each tag is found by its kind and index" (block: Block) {
     expect block.offset_of(kind, model[..offset].count(tag => tag == kind)) == offset
   }
 }
+
+test "the latest tag before an offset agrees with a scan" (block: Block, kind: Kind) {
+  model = block.list()
+  for offset in 0..width {
+    expect block.latest_before(kind, offset) == model[..offset].find_last_where(tag => tag == kind)
+  }
+}

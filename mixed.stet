@@ -107,6 +107,40 @@ pub fn Lanes.count_before(self, kind: Kind, position: Int) -> Size {
   @tags.count_before(kind, position)
 }
 
+// Locates the nearest item of one kind that's strictly before a position, which may be the size.
+pub fn Lanes.latest_before(self, kind: Kind, position: Int) -> Location? {
+  require 0 <= position <= @size()
+
+  found = try @tags.latest_before(kind, position)
+  Location { position: found, kind, index: @tags.count_before(kind, found) }
+}
+
+// Lends the item that `latest_before` would locate. This never has to search, since it doesn't need
+// the item's position. The other three work the same way.
+pub fn Lanes.latest_a_before(self, position: Int) -> edit A? {
+  require 0 <= position <= @size()
+
+  @a.get(@tags.count_before(:a, position) - 1)
+}
+
+pub fn Lanes.latest_b_before(self, position: Int) -> edit B? {
+  require 0 <= position <= @size()
+
+  @b.get(@tags.count_before(:b, position) - 1)
+}
+
+pub fn Lanes.latest_c_before(self, position: Int) -> edit C? {
+  require 0 <= position <= @size()
+
+  @c.get(@tags.count_before(:c, position) - 1)
+}
+
+pub fn Lanes.latest_d_before(self, position: Int) -> edit D? {
+  require 0 <= position <= @size()
+
+  @d.get(@tags.count_before(:d, position) - 1)
+}
+
 pub fn Lanes.push(edit self, take item: Item<A, B, C, D>) { @insert(@tags.size, item) }
 
 // Puts an item at a position, and moves the later ones up. The position may be the size.

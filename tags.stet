@@ -48,6 +48,20 @@ pub fn Tags.position_of(self, kind: Kind, index: Int) -> Int {
   first * width + block.tags.offset_of(kind, index - block.before[Int(kind)])
 }
 
+// Returns the position of the nearest earlier tag of this kind.
+pub fn Tags.latest_before(self, kind: Kind, position: Int) -> Int? {
+  require 0 <= position <= @size
+
+  // Unless the kind is rare, it's in the same block, which saves a search.
+  block = @blocks[position / width]
+  if block.tags.latest_before(kind, position % width) is some(offset) {
+    return position / width * width + offset
+  }
+
+  count = block.before[Int(kind)]
+  if count == 0 { none } else { @position_of(kind, count - 1) }
+}
+
 pub fn Tags.insert(edit self, position: Int, kind: Kind) {
   require 0 <= position <= @size
 
