@@ -63,6 +63,12 @@ pub fn Block.latest_before(self, kind: Kind, offset: Offset) -> Offset? {
   if earlier == 0 { none } else { width - 1 - earlier.leading_zeros() }
 }
 
+// Finds the first tag at or after `offset` that isn't of this kind.
+pub fn Block.next_other(self, kind: Kind, offset: Offset) -> Offset? {
+  others = ~@matches(kind) & ~bits_below(offset)
+  if others == 0 { none } else { others.trailing_zeros() }
+}
+
 // Has a bit set for each tag of this kind.
 fn Block.matches(self, kind: Kind) -> u64 {
   // Subtracting 1 turns a 0 into all ones, which flips the word without a branch.

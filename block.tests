@@ -39,3 +39,11 @@ test "the latest tag before an offset agrees with a scan" (block: Block, kind: K
     expect block.latest_before(kind, offset) == model[..offset].find_last_where(tag => tag == kind)
   }
 }
+
+test "the next tag of another kind agrees with a scan" (block: Block, kind: Kind) {
+  model = block.list()
+  for offset in 0..width {
+    distance = model[offset..].find_where(tag => tag != kind)
+    expect block.next_other(kind, offset) == distance.map(it => offset + it)
+  }
+}

@@ -209,6 +209,9 @@ fn replace_lane<T: Owned>(edit lane: List<T>, kind: Kind, take items: List<T>) -
   replace(edit lane, items)
 }
 
+// Walks the sequence in order, as batches that are each as long as they can be.
+pub fn Lanes.batches(self) -> Batches<A, B, C, D> { Batches { lanes: self, position: 0 } }
+
 // Copies the items out, in their overall order.
 pub fn Lanes.to_list<A: Owned + Copy, B: Owned + Copy, C: Owned + Copy, D: Owned + Copy>(
   self,
@@ -226,4 +229,38 @@ pub fn Lanes.to_list<A: Owned + Copy, B: Owned + Copy, C: Owned + Copy, D: Owned
   }
 
   items
+}
+
+// Neighboring items of one kind, as a slice of their lane. They fill the positions `start..end`.
+pub data Batch<A, B, C = Unused, D = Unused> {
+  start: Size,
+  end: Size,
+  items: Item<[A], [B], [C], [D]>,
+}
+
+pub type Batches<A: Owned, B: Owned, C: Owned = Unused, D: Owned = Unused> {
+  lanes: read Lanes<A, B, C, D>,
+  position: Size,
+}
+
+pub Batches<A: Owned, B: Owned, C: Owned, D: Owned> is Iterator {
+  fn next(edit self) -> Batch<A, B, C, D>? {
+    batch = try @lanes.batch_from(@position)
+    @position = batch.end
+    batch
+  }
+}
+
+fn Lanes.batch_from(self, start: Size) -> Batch<A, B, C, D>? {
+  Location { kind, index, .. } = try @locate(start)
+  end = @tags.run_end(start)
+  end_index = index + (end - start)
+  items: Item<[A], [B], [C], [D]> = match kind {
+    :a => :a(@a[index..end_index])
+    :b => :b(@b[index..end_index])
+    :c => :c(@c[index..end_index])
+    :d => :d(@d[index..end_index])
+  }
+
+  Batch { start, end, items }
 }

@@ -62,6 +62,21 @@ pub fn Tags.latest_before(self, kind: Kind, position: Int) -> Int? {
   if count == 0 { none } else { @position_of(kind, count - 1) }
 }
 
+// Returns the first position after `start` whose tag differs from it, or else the size.
+pub fn Tags.run_end(self, start: Int) -> Int {
+  require 0 <= start < @size
+
+  kind = @get(start)
+  var offset = start % width
+  for number in start / width..@blocks.size {
+    // A difference among the spare tags is at the size exactly, since they're all alike.
+    if @blocks[number].tags.next_other(kind, offset) is some(end) { return number * width + end }
+    offset = 0
+  }
+
+  @size
+}
+
 pub fn Tags.insert(edit self, position: Int, kind: Kind) {
   require 0 <= position <= @size
 

@@ -1,0 +1,42 @@
+import mixed { Batch, Kind, Lanes }
+import ./model { Sample, SampleItem, Steps, item_of, run }
+
+fn items_of(batch: Batch<Int, Text, Int, List<Int>>) -> List<SampleItem> {
+  match batch.items {
+    :a(values) => values.map(value => SampleItem.a(value))
+    :b(values) => values.map(value => SampleItem.b(value))
+    :c(values) => values.map(value => SampleItem.c(value))
+    :d(values) => values.map(value => SampleItem.d(value))
+  }
+}
+
+test "batches give every item in order, and none could be longer" (steps: Steps) {
+  (lanes, model) = run(steps)
+  var walked = List<SampleItem>()
+  for batch in lanes.batches() {
+    items = items_of(batch)
+    expect not items.is_empty()
+    if walked.last() is some(previous) { expect previous.name != items[0].name }
+    expect batch.start == walked.size and batch.end == walked.size + items.size
+    walked.append(items)
+  }
+
+  expect walked == model
+}
+
+test "an empty sequence has no batches" { expect Lanes<Int, Text>.new().batches().count() == 0 }
+
+test "removing what's between two batches joins them" {
+  var lanes = Lanes<Int, Text>.of([:a(1), :b("x"), :a(2)])
+  expect lanes.batches().count() == 3
+  lanes.remove(1)
+  expect lanes.batches().list() is [batch] and batch.items is :a([1, 2])
+}
+
+test "a batch runs across blocks of tags, and stops at the end of the sequence" {
+  kind = each(Kind.all)
+  size = each(1, 63, 64, 65, 128, 200)
+  items = List.filled_by(size, serial => item_of(kind, serial))
+  lanes = Sample.of(items)
+  expect lanes.batches().map(batch => items_of(batch)) == [items]
+}
