@@ -1,5 +1,5 @@
 import mixed { Item, Kind, Lanes }
-import ./model { Sample, SampleItem, Steps, is_of, run }
+import ./model { Sample, SampleItem, Steps, is_of, item_of, run }
 
 fn copy_at(lanes: Sample, position: Int) -> SampleItem? {
   match try lanes.get(position) {
@@ -55,4 +55,22 @@ test "items needn't be copyable" {
   lanes.push(:a(Ticket { number: 7 }))
   expect lanes.get(0) is some(:a(ticket)) and ticket.number == 7
   expect lanes.remove(0) is :a(removed) and removed.number == 7
+}
+
+// Generated steps stay within a few blocks of tags, and within a count that would fit in 16 bits.
+test "a long sequence matches a plain list after edits all along it" {
+  var model = List.filled_by(150_000, n => item_of(Kind.all[(n * n / 7) % 4], n))
+  var lanes = Sample.of(model)
+  for n in 0..40 {
+    position = n * 3_701
+    lanes.insert(position, item_of(Kind.all[n % 4], -n))
+    model.insert(position, item_of(Kind.all[n % 4], -n))
+    expect lanes.remove(position / 2) == model.remove(position / 2)
+  }
+
+  expect lanes.to_list() == model
+  for position in 0..model.size by 97 {
+    location = try lanes.locate(position)
+    expect lanes.position_of(location.kind, location.index) == position
+  }
 }
