@@ -1,6 +1,8 @@
 // Sixty-four tags in two machine words, so that counting, searching and shifting them takes a few
 // instructions.
 
+part proofs/block
+
 // Names a lane. A tag is the Kind of one item.
 pub type Kind = a | b | c | d
 
@@ -13,8 +15,22 @@ pub type Block { low: u64, high: u64 }
 
 pub Block is Equal
 
+// The tags as a plain list, which is what the claims are about.
+pub spec fn Block.kinds(self) -> [Kind] {
+  opaque
+
+  claim result.size == width
+  claim every offset in 0..width { result[offset] == @get(offset) }
+
+  range_list(0, width).map(offset => @get(offset))
+}
+
 // A new block is all `:a`.
-pub fn Block.new() -> Block { Block { low: 0, high: 0 } }
+pub fn Block.new() -> Block {
+  claim every offset in 0..width { result.get(offset) == :a }
+
+  Block { low: 0, high: 0 }
+}
 
 pub fn Block.get(self, offset: Offset) -> Kind {
   if has_bit(@high, offset) {
@@ -26,6 +42,15 @@ pub fn Block.get(self, offset: Offset) -> Kind {
 
 // Moves the tags from `offset` on up by one, and returns the one that falls off the end.
 pub fn Block.insert(edit self, offset: Offset, kind: Kind) -> Kind {
+  claim result == (old self).get(width - 1) and @get(offset) == kind
+  claim every i in 0..width {
+    if i < offset { @get(i) == (old self).get(i) }
+  }
+
+  claim every i in 1..width {
+    if i > offset { @get(i) == (old self).get(i - 1) }
+  }
+
   last = @get(width - 1)
   @low = with_bit_inserted(@low, offset, low_bit(kind))
   @high = with_bit_inserted(@high, offset, high_bit(kind))
@@ -34,43 +59,78 @@ pub fn Block.insert(edit self, offset: Offset, kind: Kind) -> Kind {
 
 // Removes and returns the tag at `offset`. The later ones move down, and `last` fills the end.
 pub fn Block.remove(edit self, offset: Offset, last: Kind) -> Kind {
+  claim result == (old self).get(offset) and @get(width - 1) == last
+  claim every i in 0..width {
+    if i < offset { @get(i) == (old self).get(i) }
+  }
+
+  claim every i in 0..width - 1 {
+    if i >= offset { @get(i) == (old self).get(i + 1) }
+  }
+
   removed = @get(offset)
   @low = with_bit_removed(@low, offset, low_bit(last))
   @high = with_bit_removed(@high, offset, high_bit(last))
   removed
 }
 
-pub fn Block.count(self, kind: Kind) -> Int { @matches(kind).count_ones() }
+pub fn Block.count(self, kind: Kind) -> Int {
+  claim result == @kinds().count_of(kind)
+
+  proof ones_count_all_tags(self, kind)
+  @matches(kind).count_ones()
+}
 
 pub fn Block.count_before(self, kind: Kind, offset: Offset) -> Int {
+  claim result == @kinds()[..offset].count_of(kind)
+
+  proof ones_count_tags(self, kind, offset)
   (@matches(kind) & bits_below(offset)).count_ones()
 }
 
 // Finds the tag of this kind that has `index` others before it.
 pub fn Block.offset_of(self, kind: Kind, index: Int) -> Offset {
   require 0 <= index < @count(kind)
+  claim @get(result) == kind and @kinds()[..result].count_of(kind) == index
 
   var offset = 0
-  for step in [32, 16, 8, 4, 2, 1] {
+  for round, step in [32, 16, 8, 4, 2, 1] {
+    spec end = offset + (width >> round)
+
+    invariant 0 <= offset and end <= width
+    invariant @kinds()[..offset].count_of(kind) <= index < @kinds()[..end].count_of(kind)
+
     if @count_before(kind, offset + step) <= index { offset += step }
   }
 
+  proof count_of_last(@kinds()[..offset + 1], kind)
   offset
 }
 
 pub fn Block.latest_before(self, kind: Kind, offset: Offset) -> Offset? {
-  earlier = @matches(kind) & bits_below(offset)
-  if earlier == 0 { none } else { width - 1 - earlier.leading_zeros() }
+  claim if result is some(found) { found < offset and @get(found) == kind }
+  claim every i in 0..width {
+    if (result else -1) < i < offset { @get(i) != kind }
+  }
+
+  highest_bit_below(@matches(kind), offset)
 }
 
 // Finds the first tag at or after `offset` that isn't of this kind.
 pub fn Block.next_other(self, kind: Kind, offset: Offset) -> Offset? {
+  claim if result is some(found) { found >= offset and @get(found) != kind }
+  claim every i in 0..width {
+    if offset <= i < (result else width) { @get(i) == kind }
+  }
+
   others = ~@matches(kind) & ~bits_below(offset)
   if others == 0 { none } else { others.trailing_zeros() }
 }
 
 // Has a bit set for each tag of this kind.
 fn Block.matches(self, kind: Kind) -> u64 {
+  claim every i in 0..width { has_bit(result, i) == (@get(i) == kind) }
+
   // Subtracting 1 turns a 0 into all ones, which flips the word without a branch.
   (@low ^ (low_bit(kind) -% 1)) & (@high ^ (high_bit(kind) -% 1))
 }
@@ -82,6 +142,16 @@ fn high_bit(kind: Kind) -> u64 { u64(Int(kind)) >> 1 }
 fn has_bit(word: u64, offset: Offset) -> Bool { ((word >> offset) & 1) == 1 }
 
 fn bits_below(offset: Offset) -> u64 { (u64(1) << offset) - 1 }
+
+fn highest_bit_below(word: u64, offset: Offset) -> Offset? {
+  claim if result is some(found) { found < offset and has_bit(word, found) } by bits
+  claim every i in 0..64 {
+    if (result else -1) < i < offset { not has_bit(word, i) }
+  } by bits
+
+  earlier = word & bits_below(offset)
+  if earlier == 0 { none } else { width - 1 - earlier.leading_zeros() }
+}
 
 fn with_bit_inserted(word: u64, offset: Offset, bit: u64) -> u64 {
   below = bits_below(offset)
