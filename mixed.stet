@@ -5,6 +5,8 @@
 
 pub module
 
+part proved, proofs/mixed
+
 import ./block
 import ./tags { Tags }
 
@@ -20,6 +22,9 @@ pub Unused is Equal
 pub type Item<A, B, C = Unused, D = Unused> = a(A) | b(B) | c(C) | d(D)
 
 pub fn Item.kind(self) -> Kind {
+  claim (result == :a) == (self is :a(_)) and (result == :b) == (self is :b(_))
+  claim (result == :c) == (self is :c(_)) and (result == :d) == (self is :d(_))
+
   match self {
     :a(_) => :a
     :b(_) => :b
@@ -49,24 +54,61 @@ pub type Lanes<A: Owned, B: Owned, C: Owned = Unused, D: Owned = Unused> {
   c: List<C>,
   d: List<D>,
 }
+  claim @a.size == @tags.kinds().count_of(:a) and @b.size == @tags.kinds().count_of(:b)
+  claim @c.size == @tags.kinds().count_of(:c) and @d.size == @tags.kinds().count_of(:d)
 
 // Two sequences are equal if they have equal items in the same order.
 pub Lanes is Equal
 
-pub fn Lanes.new() -> Lanes<A, B, C, D> { Lanes { tags: Tags.new(), a: [], b: [], c: [], d: [] } }
+// The plain list of variants that the sequence stands for. The claims are about this list.
+pub spec fn Lanes.items(self) -> [Item<A, B, C, D>] {
+  opaque
+
+  claim result.size == @kinds().size
+  claim every position in 0..result.size { identical(result[position], @item_at(position)) }
+  claim every position in 0..result.size { result[position].kind() == @kinds()[position] }
+
+  range_list(0, @tags.size).map(position => @item_at(position))
+}
+
+// The kind of each item in that list.
+pub spec fn Lanes.kinds(self) -> [Kind] { @tags.kinds() }
+
+pub fn Lanes.new() -> Lanes<A, B, C, D> {
+  claim result.items().size == 0
+
+  Lanes { tags: Tags.new(), a: [], b: [], c: [], d: [] }
+}
 
 pub fn Lanes.of(take items: List<Item<A, B, C, D>>) -> Lanes<A, B, C, D> {
+  claim identical(result.items(), old items)
+
   var lanes = Lanes<A, B, C, D>.new()
-  for item in take items { lanes.push(item) }
+  for position, item in take items {
+    invariant identical(lanes.items(), (old items)[..position])
+
+    lanes.push(item)
+  }
+
   lanes
 }
 
-pub fn Lanes.size(self) -> Size { @tags.size }
+pub fn Lanes.size(self) -> Size {
+  claim result == @items().size
 
-pub fn Lanes.is_empty(self) -> Bool { @tags.size == 0 }
+  @tags.size
+}
+
+pub fn Lanes.is_empty(self) -> Bool {
+  claim result == (@items().size == 0)
+
+  @tags.size == 0
+}
 
 // Returns the number of items in one lane.
 pub fn Lanes.count(self, kind: Kind) -> Size {
+  claim result == @kinds().count_of(kind)
+
   match kind {
     :a => @a.size
     :b => @b.size
@@ -77,6 +119,10 @@ pub fn Lanes.count(self, kind: Kind) -> Size {
 
 // Borrows the item at a position, or returns none if there's no such position.
 pub fn Lanes.get(self, position: Int) -> Item<read A, read B, read C, read D>? {
+  claim (result is not none) == (0 <= position < @items().size)
+  claim if result is some(item) { is_borrow_of(item, @items()[position]) }
+
+  proof if 0 <= position < @tags.size { index_is_in_lane(@kinds(), position) }
   Location { kind, index, .. } = try @locate(position)
   match kind {
     :a => :a(@a[index])
@@ -88,6 +134,9 @@ pub fn Lanes.get(self, position: Int) -> Item<read A, read B, read C, read D>? {
 
 // Says which lane a position's item is in, and where, or returns none if there's no such position.
 pub fn Lanes.locate(self, position: Int) -> Location? {
+  claim (result is not none) == (0 <= position < @items().size)
+  claim if result is some(location) { location.position == position and @is_located(location) }
+
   if not (0 <= position < @tags.size) { return none }
   kind = @tags.get(position)
   Location { position, kind, index: @tags.count_before(kind, position) }
@@ -95,6 +144,9 @@ pub fn Lanes.locate(self, position: Int) -> Location? {
 
 // Returns the position of a lane's item, or none if the lane has no such index.
 pub fn Lanes.position_of(self, kind: Kind, index: Int) -> Size? {
+  claim (result is not none) == (0 <= index < @kinds().count_of(kind))
+  claim if result is some(position) { @is_located(Location { position, kind, index }) }
+
   if not (0 <= index < @count(kind)) { return none }
   @tags.position_of(kind, index)
 }
@@ -103,6 +155,7 @@ pub fn Lanes.position_of(self, kind: Kind, index: Int) -> Size? {
 // part of a lane that lies between two positions.
 pub fn Lanes.count_before(self, kind: Kind, position: Int) -> Size {
   require 0 <= position <= @size()
+  claim result == @kinds()[..position].count_of(kind)
 
   @tags.count_before(kind, position)
 }
@@ -110,6 +163,13 @@ pub fn Lanes.count_before(self, kind: Kind, position: Int) -> Size {
 // Locates the nearest item of one kind that's strictly before a position, which may be the size.
 pub fn Lanes.latest_before(self, kind: Kind, position: Int) -> Location? {
   require 0 <= position <= @size()
+  claim if result is some(found) {
+    found.kind == kind and found.position < position and @is_located(found)
+  }
+
+  claim every later in 0..position {
+    if later > (result?.position else -1) { @kinds()[later] != kind }
+  }
 
   found = try @tags.latest_before(kind, position)
   Location { position: found, kind, index: @tags.count_before(kind, found) }
@@ -141,14 +201,21 @@ pub fn Lanes.latest_d_before(self, position: Int) -> edit D? {
   @d.get(@tags.count_before(:d, position) - 1)
 }
 
-pub fn Lanes.push(edit self, take item: Item<A, B, C, D>) { @insert(@tags.size, item) }
+pub fn Lanes.push(edit self, take item: Item<A, B, C, D>) {
+  claim identical(@items(), (old self).items() + [old item])
+
+  @insert(@tags.size, item)
+}
 
 // Puts an item at a position, and moves the later ones up. The position may be the size.
 pub fn Lanes.insert(edit self, position: Int, take item: Item<A, B, C, D>) {
   require 0 <= position <= @size()
+  spec was = (old self).items()
+  claim identical(@items(), was[..position] + [old item] + was[position..])
 
   kind = item.kind()
   index = @tags.count_before(kind, position)
+  proof insert_moves_indexes(@kinds(), position, kind)
   @tags.insert(position, kind)
   match take item {
     :a(value) => @a.insert(index, value)
@@ -161,9 +228,12 @@ pub fn Lanes.insert(edit self, position: Int, take item: Item<A, B, C, D>) {
 // Takes out the item at a position, and moves the later ones down.
 pub fn Lanes.remove(edit self, position: Int) -> ignorable Item<A, B, C, D> {
   require 0 <= position < @size()
+  claim identical(result, (old self).items()[position])
+  claim identical(@items(), (old self).items().without(position))
 
   kind = @tags.get(position)
   index = @tags.count_before(kind, position)
+  proof remove_moves_indexes(@kinds(), position)
   @tags.remove(position)
   match kind {
     :a => :a(@a.remove(index))
@@ -186,18 +256,34 @@ pub fn Lanes.lane_d(self) -> edit [D] { @d[..] }
 // Gives a lane's positions to new items, in order, and returns the old ones. It fails, and changes
 // nothing, unless there's exactly one for each position. The other three work the same way.
 pub fn Lanes.replace_a(edit self, take items: List<A>) -> ignorable List<A> fails WrongLength {
+  claim fails == (old items.size != (old self).kinds().count_of(:a))
+  claim identical(self, if fails { old self } else { Lanes { ..old self, a: old items } })
+  claim if succeeds { identical(result, old @a) }
+
   replace_lane(edit @a, :a, items)
 }
 
 pub fn Lanes.replace_b(edit self, take items: List<B>) -> ignorable List<B> fails WrongLength {
+  claim fails == (old items.size != (old self).kinds().count_of(:b))
+  claim identical(self, if fails { old self } else { Lanes { ..old self, b: old items } })
+  claim if succeeds { identical(result, old @b) }
+
   replace_lane(edit @b, :b, items)
 }
 
 pub fn Lanes.replace_c(edit self, take items: List<C>) -> ignorable List<C> fails WrongLength {
+  claim fails == (old items.size != (old self).kinds().count_of(:c))
+  claim identical(self, if fails { old self } else { Lanes { ..old self, c: old items } })
+  claim if succeeds { identical(result, old @c) }
+
   replace_lane(edit @c, :c, items)
 }
 
 pub fn Lanes.replace_d(edit self, take items: List<D>) -> ignorable List<D> fails WrongLength {
+  claim fails == (old items.size != (old self).kinds().count_of(:d))
+  claim identical(self, if fails { old self } else { Lanes { ..old self, d: old items } })
+  claim if succeeds { identical(result, old @d) }
+
   replace_lane(edit @d, :d, items)
 }
 
@@ -210,14 +296,22 @@ fn replace_lane<T: Owned>(edit lane: List<T>, kind: Kind, take items: List<T>) -
 }
 
 // Walks the sequence in order, as batches that are each as long as they can be.
-pub fn Lanes.batches(self) -> Batches<A, B, C, D> { Batches { lanes: self, position: 0 } }
+pub fn Lanes.batches(self) -> Batches<A, B, C, D> {
+  claim identical(result.lanes, self) and result.position == 0
+
+  Batches { lanes: self, position: 0 }
+}
 
 // Copies the items out, in their overall order.
 pub fn Lanes.to_list<A: Owned + Copy, B: Owned + Copy, C: Owned + Copy, D: Owned + Copy>(
   self,
 ) -> List<Item<A, B, C, D>> {
+  claim identical(result, @items())
+
   var items = List<Item<A, B, C, D>>()
   for position in 0..@tags.size {
+    invariant identical(items, @items()[..position])
+
     kind = @tags.get(position)
     index = @tags.count_before(kind, position)
     items.push(match kind {
@@ -245,6 +339,12 @@ pub type Batches<A: Owned, B: Owned, C: Owned = Unused, D: Owned = Unused> {
 
 pub Batches<A: Owned, B: Owned, C: Owned, D: Owned> is Iterator {
   fn next(edit self) -> Batch<A, B, C, D>? {
+    claim identical(@lanes, old @lanes)
+    claim (result is none) == (old @position >= @lanes.items().size)
+    claim if result is some(batch) {
+      batch.start == old @position and batch.end == @position and @lanes.is_batch(batch)
+    }
+
     batch = try @lanes.batch_from(@position)
     @position = batch.end
     batch
@@ -252,8 +352,12 @@ pub Batches<A: Owned, B: Owned, C: Owned, D: Owned> is Iterator {
 }
 
 fn Lanes.batch_from(self, start: Size) -> Batch<A, B, C, D>? {
+  claim (result is none) == (start >= @items().size)
+  claim if result is some(batch) { batch.start == start and @is_batch(batch) }
+
   Location { kind, index, .. } = try @locate(start)
   end = @tags.run_end(start)
+  proof run_has_neighboring_indexes(@kinds(), start, end)
   end_index = index + (end - start)
   items: Item<[A], [B], [C], [D]> = match kind {
     :a => :a(@a[index..end_index])
@@ -263,4 +367,71 @@ fn Lanes.batch_from(self, start: Size) -> Batch<A, B, C, D>? {
   }
 
   Batch { start, end, items }
+}
+
+// The claims above are written in terms of these definitions, which are never compiled.
+
+spec fn Lanes.item_at(self, position: Int) -> Item<A, B, C, D> {
+  require 0 <= position < @tags.size
+
+  proof index_is_in_lane(@kinds(), position)
+
+  @lane_item(@kinds()[position], index_of(@kinds(), position))
+}
+
+spec fn Lanes.lane_item(self, kind: Kind, index: Int) -> Item<A, B, C, D> {
+  require 0 <= index < @kinds().count_of(kind)
+
+  match kind {
+    :a => :a(@a[index])
+    :b => :b(@b[index])
+    :c => :c(@c[index])
+    :d => :d(@d[index])
+  }
+}
+
+// An item's index is the number of earlier items of its kind.
+spec fn index_of(kinds: [Kind], position: Int) -> Int {
+  require 0 <= position < kinds.size
+
+  kinds[..position].count_of(kinds[position])
+}
+
+pub spec fn Lanes.items_of(self, kind: Kind) -> [Item<A, B, C, D>] {
+  @items().filter(item => item.kind() == kind)
+}
+
+// Whether a location's position and its lane index name the same item.
+pub spec fn Lanes.is_located(self, location: Location) -> Bool {
+  location.position < @kinds().size
+    and @kinds()[location.position] == location.kind
+    and location.index == index_of(@kinds(), location.position)
+}
+
+// Whether a batch has the items at its positions, has at least one, and couldn't go on further.
+pub spec fn Lanes.is_batch(self, batch: Batch<A, B, C, D>) -> Bool {
+  batch.start < batch.end <= @items().size
+    and identical(batch.listed(), @items()[batch.start..batch.end])
+    and (batch.end == @items().size or @kinds()[batch.end] != batch.items.kind())
+}
+
+pub spec fn Batch.listed(self) -> [Item<A, B, C, D>] {
+  match @items {
+    :a(values) => values.map(value => Item<A, B, C, D>.a(value))
+    :b(values) => values.map(value => Item<A, B, C, D>.b(value))
+    :c(values) => values.map(value => Item<A, B, C, D>.c(value))
+    :d(values) => values.map(value => Item<A, B, C, D>.d(value))
+  }
+}
+
+pub spec fn is_borrow_of<A, B, C, D>(
+  borrowed: Item<read A, read B, read C, read D>,
+  item: Item<A, B, C, D>,
+) -> Bool {
+  match borrowed {
+    :a(value) => item is :a(other) and identical(value, other)
+    :b(value) => item is :b(other) and identical(value, other)
+    :c(value) => item is :c(other) and identical(value, other)
+    :d(value) => item is :d(other) and identical(value, other)
+  }
 }

@@ -97,7 +97,7 @@ proof fn found_within(block: CountedBlock, number: Int, kinds: [Kind], kind: Kin
   }
 }
 
-proof fn counts_grow(kinds: [Kind], kind: Kind, start: Int, end: Int) {
+pub proof fn counts_grow(kinds: [Kind], kind: Kind, start: Int, end: Int) {
   require 0 <= start <= end <= kinds.size
   claim kinds[..start].count_of(kind) <= kinds[..end].count_of(kind)
 

@@ -1,0 +1,57 @@
+// Laws that can't be stated on the methods themselves, because those lend a place.
+part of mixed
+
+pub proof fn lanes_keep_the_order<A: Owned, B: Owned, C: Owned, D: Owned>(
+  lanes: Lanes<A, B, C, D>,
+) {
+  claim identical(lanes.lane_a().map(value => Item<A, B, C, D>.a(value)), lanes.items_of(:a))
+  claim identical(lanes.lane_b().map(value => Item<A, B, C, D>.b(value)), lanes.items_of(:b))
+  claim identical(lanes.lane_c().map(value => Item<A, B, C, D>.c(value)), lanes.items_of(:c))
+  claim identical(lanes.lane_d().map(value => Item<A, B, C, D>.d(value)), lanes.items_of(:d))
+
+  lane_is_filtered(lanes, :a, lanes.size())
+  lane_is_filtered(lanes, :b, lanes.size())
+  lane_is_filtered(lanes, :c, lanes.size())
+  lane_is_filtered(lanes, :d, lanes.size())
+}
+
+pub proof fn latest_is_the_nearest<A: Owned, B: Owned, C: Owned, D: Owned>(
+  lanes: Lanes<A, B, C, D>,
+  position: Int,
+) {
+  require 0 <= position <= lanes.size()
+  claim lanes.is_latest(
+    :a,
+    position,
+    lanes.latest_a_before(position).map(value => Item<A, B, C, D>.a(value)),
+  )
+  claim lanes.is_latest(
+    :b,
+    position,
+    lanes.latest_b_before(position).map(value => Item<A, B, C, D>.b(value)),
+  )
+  claim lanes.is_latest(
+    :c,
+    position,
+    lanes.latest_c_before(position).map(value => Item<A, B, C, D>.c(value)),
+  )
+  claim lanes.is_latest(
+    :d,
+    position,
+    lanes.latest_d_before(position).map(value => Item<A, B, C, D>.d(value)),
+  )
+
+  latest_has_last_index(lanes.kinds(), :a, position)
+  latest_has_last_index(lanes.kinds(), :b, position)
+  latest_has_last_index(lanes.kinds(), :c, position)
+  latest_has_last_index(lanes.kinds(), :d, position)
+}
+
+pub spec fn Lanes.is_latest(self, kind: Kind, position: Int, found: Item<A, B, C, D>?) -> Bool {
+  require 0 <= position <= @kinds().size
+
+  match @kinds()[..position].find_last_where(tag => tag == kind) {
+    some(latest) => found is some(item) and identical(item, @items()[latest])
+    none => found is none
+  }
+}
