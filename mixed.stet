@@ -5,6 +5,9 @@
 
 pub module
 
+// A call that meets its `require` must never trip a guard.
+must only panic explicitly
+
 part proved, proofs/mixed
 
 import ./block

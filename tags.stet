@@ -9,7 +9,7 @@ part proofs/tags
 import ./block { Block, Kind, width }
 
 // `before` is indexed by kind.
-data CountedBlock { tags: Block, before: [Int; 4] }
+data CountedBlock { tags: Block, before: [Size; 4] }
 
 // The last block always has room, so every position up to and including `size` has a block. Its
 // spare tags are all `:a`, so equal sequences have equal fields.
@@ -38,7 +38,7 @@ pub fn Tags.get(self, position: Int) -> Kind {
   @blocks[position / width].tags.get(position % width)
 }
 
-pub fn Tags.count_before(self, kind: Kind, position: Int) -> Int {
+pub fn Tags.count_before(self, kind: Kind, position: Int) -> Size {
   require 0 <= position <= @size
   claim result == @kinds()[..position].count_of(kind)
 
@@ -72,6 +72,9 @@ pub fn Tags.position_of(self, kind: Kind, index: Int) -> Int {
   }
 
   block = @blocks[first]
+  spec used = min(width, @size - first * width)
+  proof count_within(block, first, @kinds(), kind, used)
+  proof counts_grow(block.tags.kinds(), kind, used, width)
   offset = block.tags.offset_of(kind, index - block.before[Int(kind)])
   proof found_within(block, first, @kinds(), kind, offset)
   first * width + offset
@@ -155,11 +158,11 @@ pub fn Tags.insert(edit self, position: Int, kind: Kind) {
     invariant every n in 0..number { holds(@blocks[n], n, now) }
     invariant every n in number..@blocks.size { holds(@blocks[n], n, was) }
 
+    proof counts_after_insert(was, position, kind, number * width)
     edit block = @blocks[number]
     block.before[Int(kind)] += 1
     block.before[Int(carried)] -= 1
     carried = block.tags.insert(0, carried)
-    proof counts_after_insert(was, position, kind, number * width)
     prove holds(block, number, now)
   }
 
@@ -194,11 +197,11 @@ pub fn Tags.remove(edit self, position: Int) {
     invariant every n in 0..number { holds(@blocks[n], n, was) }
     invariant every n in number..@blocks.size { holds(@blocks[n], n, now) }
 
+    proof counts_after_removal(was, position, number * width)
     edit block = @blocks[number]
     carried = block.tags.remove(0, carried)
     block.before[Int(carried)] += 1
     block.before[Int(kind)] -= 1
-    proof counts_after_removal(was, position, number * width)
     prove holds(block, number, now)
   }
 
@@ -210,7 +213,14 @@ pub fn Tags.remove(edit self, position: Int) {
 }
 
 fn CountedBlock.empty_successor(self) -> CountedBlock {
-  before = [@count_through(:a), @count_through(:b), @count_through(:c), @count_through(:d)]
+  proved require every kind: Kind { @count_through(kind) <= Size.largest() }
+
+  before: [Size; 4] = [
+    @count_through(:a),
+    @count_through(:b),
+    @count_through(:c),
+    @count_through(:d),
+  ]
   CountedBlock { tags: Block.new(), before }
 }
 
