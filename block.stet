@@ -97,7 +97,6 @@ pub fn Block.offset_of(self, kind: Kind, index: Int) -> Offset {
   for round, step in [32, 16, 8, 4, 2, 1] {
     spec end = offset + (width >> round)
 
-    invariant 0 <= offset and end <= width
     invariant @kinds()[..offset].count_of(kind) <= index < @kinds()[..end].count_of(kind)
 
     if @count_before(kind, offset + step) <= index { offset += step }

@@ -87,12 +87,7 @@ pub fn Lanes.of(take items: List<Item<A, B, C, D>>) -> Lanes<A, B, C, D> {
   claim identical(result.items(), old items)
 
   var lanes = Lanes<A, B, C, D>.new()
-  for position, item in take items {
-    invariant identical(lanes.items(), (old items)[..position])
-
-    lanes.push(item)
-  }
-
+  for item in take items { lanes.push(item) }
   lanes
 }
 
@@ -125,7 +120,6 @@ pub fn Lanes.get(self, position: Int) -> Item<read A, read B, read C, read D>? {
   claim (result is not none) == (0 <= position < @items().size)
   claim if result is some(item) { is_borrow_of(item, @items()[position]) }
 
-  proof if 0 <= position < @tags.size { index_is_in_lane(@kinds(), position) }
   Location { kind, index, .. } = try @locate(position)
   match kind {
     :a => :a(@a[index])
@@ -313,8 +307,6 @@ pub fn Lanes.to_list<A: Owned + Copy, B: Owned + Copy, C: Owned + Copy, D: Owned
 
   var items = List<Item<A, B, C, D>>()
   for position in 0..@tags.size {
-    invariant identical(items, @items()[..position])
-
     kind = @tags.get(position)
     index = @tags.count_before(kind, position)
     items.push(match kind {

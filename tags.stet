@@ -96,9 +96,7 @@ pub fn Tags.latest_before(self, kind: Kind, position: Int) -> Int? {
 
   count = block.before[Int(kind)]
   spec start = position / width * width
-  prove every i in start..position { @kinds()[i] != kind } by {
-    prove block.tags.get(i - start) == @kinds()[i]
-  }
+  prove every i in start..position { @kinds()[i] != kind }
 
   proof counts_grow(@kinds(), kind, start, @size)
   if count == 0 {
@@ -107,11 +105,6 @@ pub fn Tags.latest_before(self, kind: Kind, position: Int) -> Int? {
   }
 
   found = @position_of(kind, count - 1)
-  proof count_of_last(@kinds()[..found + 1], kind)
-  prove found < start by {
-    if found >= start { counts_grow(@kinds(), kind, start, found) }
-  }
-
   proof none_between(@kinds(), kind, found + 1, start)
   found
 }
@@ -153,10 +146,10 @@ pub fn Tags.insert(edit self, position: Int, kind: Kind) {
   prove holds(@blocks[first], first, now)
   proof earlier_blocks_hold(@blocks[..first], was, now)
   for number in first + 1..@blocks.size {
-    invariant @blocks.size == old @blocks.size
-    invariant carried == padded(was, number * width - 1)
+    // Earlier blocks hold the new sequence, and the rest still hold the old one.
     invariant every n in 0..number { holds(@blocks[n], n, now) }
     invariant every n in number..@blocks.size { holds(@blocks[n], n, was) }
+    invariant carried == padded(was, number * width - 1)
 
     proof counts_after_insert(was, position, kind, number * width)
     edit block = @blocks[number]
@@ -192,10 +185,11 @@ pub fn Tags.remove(edit self, position: Int) {
   first = position / width
   var carried = Kind.a
   for number in reverse first + 1..@blocks.size {
+    // Later blocks hold the new sequence, and the rest still hold the old one.
+    invariant every n in number..@blocks.size { holds(@blocks[n], n, now) }
+    invariant every n in 0..number { holds(@blocks[n], n, was) }
     invariant @blocks.size == @size / width + 1
     invariant carried == padded(was, number * width)
-    invariant every n in 0..number { holds(@blocks[n], n, was) }
-    invariant every n in number..@blocks.size { holds(@blocks[n], n, now) }
 
     proof counts_after_removal(was, position, number * width)
     edit block = @blocks[number]

@@ -19,7 +19,6 @@ proof fn ones_count_tags(block: Block, kind: Kind, offset: Offset) {
   if offset > 0 {
     ones_count_tags(block, kind, offset - 1)
     one_more_bit(block.matches(kind), offset - 1)
-    count_of_last(block.kinds()[..offset], kind)
   }
 }
 
@@ -28,5 +27,4 @@ proof fn ones_count_all_tags(block: Block, kind: Kind) {
 
   ones_count_tags(block, kind, width - 1)
   last_bit(block.matches(kind))
-  count_of_last(block.kinds(), kind)
 }

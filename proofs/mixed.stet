@@ -3,9 +3,6 @@ part of mixed
 proof fn index_is_in_lane(kinds: [Kind], position: Int) {
   require 0 <= position < kinds.size
   claim index_of(kinds, position) < kinds.count_of(kinds[position])
-
-  count_of_last(kinds[..position + 1], kinds[position])
-  tags.counts_grow(kinds, kinds[position], position + 1, kinds.size)
 }
 
 // An insert raises the index of each later item of its own kind, and no others.
@@ -16,16 +13,12 @@ proof fn insert_moves_indexes(was: [Kind], position: Int, kind: Kind) {
   spec index = was[..position].count_of(kind)
   claim every other: Kind {
     now.count_of(other) == was.count_of(other) + Int(other == kind)
-  } by {
-    prove was == was[..position] + was[position..]
   }
 
-  claim index_of(now, position) == index by { prove now[..position] == was[..position] }
+  claim index_of(now, position) == index
   claim every i in 0..position {
     index_of(now, i) == index_of(was, i) and (was[i] != kind or index_of(was, i) < index)
   } by {
-    prove now[..i] == was[..i]
-    count_of_last(was[..i + 1], kind)
     tags.counts_grow(was, kind, i + 1, position)
   }
 
@@ -34,8 +27,6 @@ proof fn insert_moves_indexes(was: [Kind], position: Int, kind: Kind) {
       and (was[i] != kind or index_of(was, i) >= index)
   } by {
     prove now[..i + 1] == was[..position] + [kind] + was[position..i]
-    prove was[..i] == was[..position] + was[position..i]
-    tags.counts_grow(was, kind, position, i)
   }
 }
 
@@ -58,7 +49,6 @@ proof fn remove_moves_indexes(was: [Kind], position: Int) {
       and (now[i] != kind or index_of(now, i) >= index)
   }
 
-  prove was == now[..position] + [kind] + now[position..]
   insert_moves_indexes(now, position, kind)
 }
 
@@ -68,12 +58,7 @@ proof fn run_has_neighboring_indexes(kinds: [Kind], start: Int, end: Int) {
   claim every i in start..end { index_of(kinds, i) == index_of(kinds, start) + i - start }
   claim index_of(kinds, start) + end - start <= kinds.count_of(kinds[start])
 
-  if end > start + 1 {
-    run_has_neighboring_indexes(kinds, start, end - 1)
-    count_of_last(kinds[..end - 1], kinds[start])
-  }
-
-  index_is_in_lane(kinds, end - 1)
+  if end > start + 1 { run_has_neighboring_indexes(kinds, start, end - 1) }
 }
 
 proof fn latest_has_last_index(kinds: [Kind], kind: Kind, position: Int) {
@@ -86,11 +71,7 @@ proof fn latest_has_last_index(kinds: [Kind], kind: Kind, position: Int) {
 
   claim kinds[..position].count_of(kind) <= kinds.count_of(kind)
 
-  tags.counts_grow(kinds, kind, position, kinds.size)
-  if position > 0 {
-    latest_has_last_index(kinds, kind, position - 1)
-    count_of_last(kinds[..position], kind)
-  }
+  if position > 0 { latest_has_last_index(kinds, kind, position - 1) }
 }
 
 proof fn lane_is_filtered<A: Owned, B: Owned, C: Owned, D: Owned>(
@@ -105,10 +86,8 @@ proof fn lane_is_filtered<A: Owned, B: Owned, C: Owned, D: Owned>(
   claim filtered.size == lanes.kinds()[..end].count_of(kind) <= lanes.kinds().count_of(kind)
   claim every index in 0..filtered.size { identical(filtered[index], lanes.lane_item(kind, index)) }
 
-  tags.counts_grow(lanes.kinds(), kind, end, lanes.kinds().size)
   if end > 0 {
     lane_is_filtered(lanes, kind, end - 1)
-    count_of_last(lanes.kinds()[..end], kind)
     prove identical(lanes.items()[..end], lanes.items()[..end - 1] + [lanes.items()[end - 1]])
   }
 }

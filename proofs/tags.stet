@@ -54,28 +54,20 @@ proof fn read_back(blocks: [CountedBlock], kinds: [Kind]) {
   require all_hold(blocks, kinds), kinds.size <= 1 << 56
   claim kinds_in(blocks, kinds.size) == kinds
 
-  prove every i in 0..kinds.size { tag_in(blocks, i) == kinds[i] } by {
-    prove holds(blocks[i / width], i / width, kinds)
-  }
+  prove every i in 0..kinds.size { tag_in(blocks, i) == kinds[i] }
 }
 
 proof fn earlier_blocks_hold(blocks: [CountedBlock], was: [Kind], now: [Kind]) {
   require blocks.size * width <= min(was.size, now.size)
   require was[..blocks.size * width] == now[..blocks.size * width]
   require every n in 0..blocks.size { holds(blocks[n], n, was) }
-  claim every n in 0..blocks.size { holds(blocks[n], n, now) } by {
-    prove was[..n * width] == now[..n * width]
-  }
+  claim every n in 0..blocks.size { holds(blocks[n], n, now) }
 }
 
 proof fn count_within(block: CountedBlock, number: Int, kinds: [Kind], kind: Kind, offset: Int) {
   require holds(block, number, kinds), 0 <= offset <= width, number * width + offset <= kinds.size
   claim block.before[Int(kind)] + block.tags.kinds()[..offset].count_of(kind)
     == kinds[..number * width + offset].count_of(kind)
-
-  prove kinds[..number * width + offset] == kinds[..number * width] + block.tags.kinds()[..offset]
-
-  count_of_concat(kinds[..number * width], block.tags.kinds()[..offset], kind)
 }
 
 // A tag that a block finds isn't a spare one, so long as the sequence has enough of its kind.
@@ -91,29 +83,18 @@ proof fn found_within(block: CountedBlock, number: Int, kinds: [Kind], kind: Kin
 
   if number * width + offset >= kinds.size {
     count_within(block, number, kinds, kind, kinds.size - number * width)
-    counts_grow(block.tags.kinds(), kind, kinds.size - number * width, offset)
-  } else {
-    count_within(block, number, kinds, kind, offset)
   }
 }
 
 pub proof fn counts_grow(kinds: [Kind], kind: Kind, start: Int, end: Int) {
   require 0 <= start <= end <= kinds.size
   claim kinds[..start].count_of(kind) <= kinds[..end].count_of(kind)
-
-  prove kinds[..end] == kinds[..start] + kinds[start..end]
-
-  count_of_concat(kinds[..start], kinds[start..end], kind)
 }
 
 proof fn none_between(kinds: [Kind], kind: Kind, start: Int, end: Int) {
   require 0 <= start <= end <= kinds.size
   require kinds[..start].count_of(kind) == kinds[..end].count_of(kind)
-  claim every i in start..end { kinds[i] != kind } by {
-    counts_grow(kinds, kind, start, i)
-    count_of_last(kinds[..i + 1], kind)
-    counts_grow(kinds, kind, i + 1, end)
-  }
+  claim every i in start..end { kinds[i] != kind }
 }
 
 proof fn counts_after_insert(kinds: [Kind], position: Int, kind: Kind, end: Int) {
@@ -124,7 +105,6 @@ proof fn counts_after_insert(kinds: [Kind], position: Int, kind: Kind, end: Int)
   } by {
     prove inserted(kinds, position, kind)[..end]
       == kinds[..position] + [kind] + kinds[position..end - 1]
-    prove kinds[..end] == kinds[..position] + kinds[position..end - 1] + [kinds[end - 1]]
   }
 }
 
@@ -136,6 +116,5 @@ proof fn counts_after_removal(kinds: [Kind], position: Int, end: Int) {
   } by {
     prove removed(kinds, position)[..end]
       == kinds[..position] + kinds[position + 1..end] + [kinds[end]]
-    prove kinds[..end] == kinds[..position] + [kinds[position]] + kinds[position + 1..end]
   }
 }
