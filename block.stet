@@ -3,6 +3,8 @@
 
 part proofs/block
 
+must only panic explicitly
+
 // Names a lane. A tag is the Kind of one item.
 pub type Kind = a | b | c | d
 

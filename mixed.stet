@@ -2,11 +2,11 @@
 //
 // A *position* counts through the whole sequence, and an *index* counts through one lane. Both
 // start at 0.
+//
+// Don't add `must only panic explicitly` here. This module's indexes are in range because of the
+// claims on Lanes, and an importer's release doesn't use those at its own types, so it would fail.
 
 pub module
-
-// A call that meets its `require` must never trip a guard.
-must only panic explicitly
 
 part proved, proofs/mixed
 

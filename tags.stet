@@ -6,6 +6,8 @@
 
 part proofs/tags
 
+must only panic explicitly
+
 import ./block { Block, Kind, width }
 
 // `before` is indexed by kind.
