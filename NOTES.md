@@ -11,3 +11,7 @@
 4. The latest item of a kind before a position is the nearest one, and I'm told there's none only if there is none.
 5. Batches give me every item once, in order, and no batch is empty or could be longer.
 6. A replacement lane is accepted exactly when its length matches the tags. It changes no other lane and no order, and a refused one changes nothing.
+
+## Other rules
+- A replacement lane that's refused is dropped. If its items can't be copied, compare its length with `count` first.
+- A `Location` is a plain value, and doesn't follow its item through later inserts and removals.

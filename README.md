@@ -1,2 +1,66 @@
 # mixed
-One ordered sequence of two, three or four kinds of item, stored as a dense list for each kind.
+One ordered sequence of two, three or four kinds of item, such as a drawing list or an event record. Each kind is stored in its own dense list, its *lane*, so a pass over one kind never touches the others. A counted sequence of tags keeps the overall order, in six bits an item.
+
+Add the package to your project with `stet add PATH/TO/THIS/FOLDER local/mixed`, and then:
+
+```stet
+import local/mixed { Lanes }
+
+fn main() {
+  // Lane a holds readings, and lane b holds the places where they were taken.
+  var record = Lanes<Int, Text>.of([:b("cellar"), :a(11), :a(12), :a(24)])
+  record.insert(3, :b("attic"))
+
+  for edit reading in record.lane_a() { reading += 1 }
+  Console.print(record.latest_b_before(4) else "nowhere")  // attic
+
+  for batch in record.batches() {
+    if batch.items is :a(readings) { Console.print("{readings}") }  // [12, 13], and then [25]
+  }
+}
+```
+
+demo/main.stet is a longer example, a drawing list with three lanes.
+
+## Calls
+The lanes are `:a` to `:d`, in the order of the type's arguments, and an item is written `:a(value)`. Lanes that you leave out have the type `Unused` and stay empty, though a `match` still needs an arm or an `else` for them. A *position* counts through the whole sequence, and an *index* counts through one lane.
+
+| Call | What it does | Time |
+|-|-|-|
+| `Lanes<A, B>.new()`, `of(items)`, `to_list()` | Makes an empty sequence, or converts from or to a list of items. | Linear |
+| `size()`, `is_empty()`, `count(kind)` | Counts all the items, or one lane's. | Constant |
+| `get(position)` | Borrows an item, or returns none. | Constant |
+| `push(item)` | Adds an item at the end. | Constant, amortized |
+| `insert(position, item)`, `remove(position)` | Adds an item, or takes one out and returns it. | Moves the later items of its own lane, and the later tags 64 at a time |
+| `locate(position)` | Returns the item's kind and index, or none. | Constant |
+| `position_of(kind, index)` | Returns the item's position, or none. | Logarithmic |
+| `count_before(kind, position)` | Counts the earlier items of a kind. | Constant |
+| `latest_a_before(position)` | Lends the nearest item of that lane that's strictly before the position, or returns none. | Constant |
+| `latest_before(kind, position)` | Returns that item's position and index, or none. | At most logarithmic |
+| `lane_a()` | Lends the whole lane as a slice, to read or to change in place. | Constant |
+| `replace_a(items)` | Swaps in a new lane and returns the old one. It fails with `WrongLength` unless the lengths match. | Constant |
+| `batches()` | Walks the sequence as slices of one kind, each as long as it can be. | Constant for each batch, plus a step for every 64 items |
+
+Each call with `_a` in its name has a `_b`, a `_c` and a `_d` too. `insert`, `count_before` and the `latest` calls require a position from 0 to the size, and `remove` one below the size. Like a List, they panic on any other. Two sequences are `==` if they have equal items in the same order.
+
+## Speed
+bench/main.stet times the package beside a plain list of variants. Build it with `stet build bench/main.stet -o tmp/bench`, and run `tmp/bench 1000000`. With a million items of 4 to 32 bytes in random order, one run gave:
+
+| | Lanes | Plain list |
+|-|-:|-:|
+| Add up one lane | 0.14 ms | 9 ms |
+| Insert and remove in the middle | 0.15 ms | 4 ms |
+| Find the latest item of a rare kind | 75 ns | 52,000 ns |
+| Position to index, and index to position | 12 ns and 69 ns | Needs a scan |
+| Read at a random position | 27 ns | 12 ns |
+| Count the batches, when most have one item | 13 ms | 8 ms |
+
+## What's proved
+- After any pushes, inserts and removals, `get`, `to_list` and `remove` give the items that a plain list of variants would.
+- Each lane is that list's items of its kind, in the same order.
+- `locate`, `position_of` and `count_before` agree with counting through that list, and return none only for a position or an index that doesn't exist.
+- The `latest` calls find the nearest earlier item of the kind, and return none only if there is none.
+- Batches start at position 0, and each starts where the last one ended, until the sequence ends. Each has exactly the items at its positions, isn't empty, and is followed by the end or by another kind.
+- A replacement lane is accepted exactly when its length matches the tags. It changes only that lane, and a refused one changes nothing.
+
+The proofs go down to the bit operations on the tags. They're about calls that return, and those of the generic code are checked for lanes of Int. Other element types, edits made through `lane_a()` or `latest_a_before`, `==` and the contents of `WrongLength` are only tested, against a plain list. Positions and lane indexes are also checked at run time. The times above aren't proved.
