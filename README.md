@@ -27,7 +27,8 @@ The lanes are `:a` to `:d`, in the order of the type's arguments, and an item is
 
 | Call | What it does | Time |
 |-|-|-|
-| `Lanes<A, B>.new()`, `of(items)`, `to_list()` | Makes an empty sequence, or converts from or to a list of items. | Linear |
+| `Lanes<A, B>.new()` | Makes an empty sequence. | Constant |
+| `Lanes<A, B>.of(items)`, `to_list()` | Converts from or to a list of items. | Linear |
 | `size()`, `is_empty()`, `count(kind)` | Counts all the items, or one lane's. | Constant |
 | `get(position)` | Borrows an item, or returns none. | Constant |
 | `push(item)` | Adds an item at the end. | Constant, amortized |
@@ -63,4 +64,4 @@ bench/main.stet times the package beside a plain list of variants. Build it with
 - Batches start at position 0, and each starts where the last one ended, until the sequence ends. Each has exactly the items at its positions, isn't empty, and is followed by the end or by another kind.
 - A replacement lane is accepted exactly when its length matches the tags. It changes only that lane, and a refused one changes nothing.
 
-The proofs go down to the bit operations on the tags. They're about calls that return, and those of the generic code are checked for lanes of Int. Other element types, edits made through `lane_a()` or `latest_a_before`, `==` and the contents of `WrongLength` are only tested, against a plain list. Positions and lane indexes are also checked at run time. The times above aren't proved.
+The proofs go down to the bit operations on the tags. They're about calls that return, and those of the generic code are checked for lanes of Int. Other element types, edits made through `lane_a()` or `latest_a_before`, `==` and the contents of `WrongLength` are only tested. Generated tests also compare the calls with a plain list. Positions and lane indexes are also checked at run time. The times above aren't proved.
