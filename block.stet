@@ -21,15 +21,15 @@ pub Block is Equal
 pub spec fn Block.kinds(self) -> [Kind] {
   opaque
 
-  claim result.size == width
-  claim every offset in 0..width { result[offset] == @get(offset) }
+  tested claim result.size == width
+  tested claim every offset in 0..width { result[offset] == @get(offset) }
 
   range_list(0, width).map(offset => @get(offset))
 }
 
 // A new block is all `:a`.
 pub fn Block.new() -> Block {
-  claim every offset in 0..width { result.get(offset) == :a }
+  tested claim every offset in 0..width { result.get(offset) == :a }
 
   Block { low: 0, high: 0 }
 }
@@ -44,12 +44,12 @@ pub fn Block.get(self, offset: Offset) -> Kind {
 
 // Moves the tags from `offset` on up by one, and returns the one that falls off the end.
 pub fn Block.insert(edit self, offset: Offset, kind: Kind) -> Kind {
-  claim result == (old self).get(width - 1) and @get(offset) == kind
-  claim every i in 0..width {
+  tested claim result == (old self).get(width - 1) and @get(offset) == kind
+  tested claim every i in 0..width {
     if i < offset { @get(i) == (old self).get(i) }
   }
 
-  claim every i in 1..width {
+  tested claim every i in 1..width {
     if i > offset { @get(i) == (old self).get(i - 1) }
   }
 
@@ -61,12 +61,12 @@ pub fn Block.insert(edit self, offset: Offset, kind: Kind) -> Kind {
 
 // Removes and returns the tag at `offset`. The later ones move down, and `last` fills the end.
 pub fn Block.remove(edit self, offset: Offset, last: Kind) -> Kind {
-  claim result == (old self).get(offset) and @get(width - 1) == last
-  claim every i in 0..width {
+  tested claim result == (old self).get(offset) and @get(width - 1) == last
+  tested claim every i in 0..width {
     if i < offset { @get(i) == (old self).get(i) }
   }
 
-  claim every i in 0..width - 1 {
+  tested claim every i in 0..width - 1 {
     if i >= offset { @get(i) == (old self).get(i + 1) }
   }
 
@@ -77,14 +77,14 @@ pub fn Block.remove(edit self, offset: Offset, last: Kind) -> Kind {
 }
 
 pub fn Block.count(self, kind: Kind) -> Int {
-  claim result == @kinds().count_of(kind)
+  tested claim result == @kinds().count_of(kind)
 
   proof ones_count_all_tags(self, kind)
   @matches(kind).count_ones()
 }
 
 pub fn Block.count_before(self, kind: Kind, offset: Offset) -> Int {
-  claim result == @kinds()[..offset].count_of(kind)
+  tested claim result == @kinds()[..offset].count_of(kind)
 
   proof ones_count_tags(self, kind, offset)
   (@matches(kind) & bits_below(offset)).count_ones()
@@ -93,7 +93,7 @@ pub fn Block.count_before(self, kind: Kind, offset: Offset) -> Int {
 // Finds the tag of this kind that has `index` others before it.
 pub fn Block.offset_of(self, kind: Kind, index: Int) -> Offset {
   require 0 <= index < @count(kind)
-  claim @get(result) == kind and @kinds()[..result].count_of(kind) == index
+  tested claim @get(result) == kind and @kinds()[..result].count_of(kind) == index
 
   var offset = 0
   for round, step in [32, 16, 8, 4, 2, 1] {
@@ -109,8 +109,8 @@ pub fn Block.offset_of(self, kind: Kind, index: Int) -> Offset {
 }
 
 pub fn Block.latest_before(self, kind: Kind, offset: Offset) -> Offset? {
-  claim if result is some(found) { found < offset and @get(found) == kind }
-  claim every i in 0..width {
+  tested claim if result is some(found) { found < offset and @get(found) == kind }
+  tested claim every i in 0..width {
     if (result else -1) < i < offset { @get(i) != kind }
   }
 
@@ -119,8 +119,8 @@ pub fn Block.latest_before(self, kind: Kind, offset: Offset) -> Offset? {
 
 // Finds the first tag at or after `offset` that isn't of this kind.
 pub fn Block.next_other(self, kind: Kind, offset: Offset) -> Offset? {
-  claim if result is some(found) { found >= offset and @get(found) != kind }
-  claim every i in 0..width {
+  tested claim if result is some(found) { found >= offset and @get(found) != kind }
+  tested claim every i in 0..width {
     if offset <= i < (result else width) { @get(i) == kind }
   }
 
@@ -130,7 +130,7 @@ pub fn Block.next_other(self, kind: Kind, offset: Offset) -> Offset? {
 
 // Has a bit set for each tag of this kind.
 fn Block.matches(self, kind: Kind) -> u64 {
-  claim every i in 0..width { has_bit(result, i) == (@get(i) == kind) }
+  tested claim every i in 0..width { has_bit(result, i) == (@get(i) == kind) }
 
   // Subtracting 1 turns a 0 into all ones, which flips the word without a branch.
   (@low ^ (low_bit(kind) -% 1)) & (@high ^ (high_bit(kind) -% 1))
@@ -145,8 +145,8 @@ fn has_bit(word: u64, offset: Offset) -> Bool { ((word >> offset) & 1) == 1 }
 fn bits_below(offset: Offset) -> u64 { (u64(1) << offset) - 1 }
 
 fn highest_bit_below(word: u64, offset: Offset) -> Offset? {
-  claim if result is some(found) { found < offset and has_bit(word, found) } by bits
-  claim every i in 0..64 {
+  tested claim if result is some(found) { found < offset and has_bit(word, found) } by bits
+  tested claim every i in 0..64 {
     if (result else -1) < i < offset { not has_bit(word, i) }
   } by bits
 

@@ -25,8 +25,8 @@ pub Unused is Equal
 pub type Item<A, B, C = Unused, D = Unused> = a(A) | b(B) | c(C) | d(D)
 
 pub fn Item.kind(self) -> Kind {
-  claim (result == :a) == (self is :a(_)) and (result == :b) == (self is :b(_))
-  claim (result == :c) == (self is :c(_)) and (result == :d) == (self is :d(_))
+  tested claim (result == :a) == (self is :a(_)) and (result == :b) == (self is :b(_))
+  tested claim (result == :c) == (self is :c(_)) and (result == :d) == (self is :d(_))
 
   match self {
     :a(_) => :a
@@ -57,8 +57,8 @@ pub type Lanes<A: Owned, B: Owned, C: Owned = Unused, D: Owned = Unused> {
   c: List<C>,
   d: List<D>,
 }
-  claim @a.size == @tags.kinds().count_of(:a) and @b.size == @tags.kinds().count_of(:b)
-  claim @c.size == @tags.kinds().count_of(:c) and @d.size == @tags.kinds().count_of(:d)
+  tested claim @a.size == @tags.kinds().count_of(:a) and @b.size == @tags.kinds().count_of(:b)
+  tested claim @c.size == @tags.kinds().count_of(:c) and @d.size == @tags.kinds().count_of(:d)
 
 // Two sequences are equal if they have equal items in the same order.
 pub Lanes is Equal
@@ -67,9 +67,9 @@ pub Lanes is Equal
 pub spec fn Lanes.items(self) -> [Item<A, B, C, D>] {
   opaque
 
-  claim result.size == @kinds().size
-  claim every position in 0..result.size { identical(result[position], @item_at(position)) }
-  claim every position in 0..result.size { result[position].kind() == @kinds()[position] }
+  tested claim result.size == @kinds().size
+  tested claim every position in 0..result.size { identical(result[position], @item_at(position)) }
+  tested claim every position in 0..result.size { result[position].kind() == @kinds()[position] }
 
   range_list(0, @tags.size).map(position => @item_at(position))
 }
@@ -78,13 +78,13 @@ pub spec fn Lanes.items(self) -> [Item<A, B, C, D>] {
 pub spec fn Lanes.kinds(self) -> [Kind] { @tags.kinds() }
 
 pub fn Lanes.new() -> Lanes<A, B, C, D> {
-  claim result.items().size == 0
+  tested claim result.items().size == 0
 
   Lanes { tags: Tags.new(), a: [], b: [], c: [], d: [] }
 }
 
 pub fn Lanes.of(take items: List<Item<A, B, C, D>>) -> Lanes<A, B, C, D> {
-  claim identical(result.items(), old items)
+  tested claim identical(result.items(), old items)
 
   var lanes = Lanes<A, B, C, D>.new()
   for item in take items { lanes.push(item) }
@@ -92,20 +92,20 @@ pub fn Lanes.of(take items: List<Item<A, B, C, D>>) -> Lanes<A, B, C, D> {
 }
 
 pub fn Lanes.size(self) -> Size {
-  claim result == @items().size
+  tested claim result == @items().size
 
   @tags.size
 }
 
 pub fn Lanes.is_empty(self) -> Bool {
-  claim result == (@items().size == 0)
+  tested claim result == (@items().size == 0)
 
   @tags.size == 0
 }
 
 // Returns the number of items in one lane.
 pub fn Lanes.count(self, kind: Kind) -> Size {
-  claim result == @kinds().count_of(kind)
+  tested claim result == @kinds().count_of(kind)
 
   match kind {
     :a => @a.size
@@ -117,8 +117,8 @@ pub fn Lanes.count(self, kind: Kind) -> Size {
 
 // Borrows the item at a position, or returns none if there's no such position.
 pub fn Lanes.get(self, position: Int) -> Item<read A, read B, read C, read D>? {
-  claim (result is not none) == (0 <= position < @items().size)
-  claim if result is some(item) { is_borrow_of(item, @items()[position]) }
+  tested claim (result is not none) == (0 <= position < @items().size)
+  tested claim if result is some(item) { is_borrow_of(item, @items()[position]) }
 
   Location { kind, index, .. } = try @locate(position)
   match kind {
@@ -131,8 +131,8 @@ pub fn Lanes.get(self, position: Int) -> Item<read A, read B, read C, read D>? {
 
 // Says which lane a position's item is in, and where, or returns none if there's no such position.
 pub fn Lanes.locate(self, position: Int) -> Location? {
-  claim (result is not none) == (0 <= position < @items().size)
-  claim if result is some(location) { location.position == position and @is_located(location) }
+  tested claim (result is not none) == (0 <= position < @items().size)
+  tested claim if result is some(location) { location.position == position and @is_located(location) }
 
   if not (0 <= position < @tags.size) { return none }
   kind = @tags.get(position)
@@ -141,8 +141,8 @@ pub fn Lanes.locate(self, position: Int) -> Location? {
 
 // Returns the position of a lane's item, or none if the lane has no such index.
 pub fn Lanes.position_of(self, kind: Kind, index: Int) -> Size? {
-  claim (result is not none) == (0 <= index < @kinds().count_of(kind))
-  claim if result is some(position) { @is_located(Location { position, kind, index }) }
+  tested claim (result is not none) == (0 <= index < @kinds().count_of(kind))
+  tested claim if result is some(position) { @is_located(Location { position, kind, index }) }
 
   if not (0 <= index < @count(kind)) { return none }
   @tags.position_of(kind, index)
@@ -152,7 +152,7 @@ pub fn Lanes.position_of(self, kind: Kind, index: Int) -> Size? {
 // part of a lane that lies between two positions.
 pub fn Lanes.count_before(self, kind: Kind, position: Int) -> Size {
   require 0 <= position <= @size()
-  claim result == @kinds()[..position].count_of(kind)
+  tested claim result == @kinds()[..position].count_of(kind)
 
   @tags.count_before(kind, position)
 }
@@ -160,11 +160,11 @@ pub fn Lanes.count_before(self, kind: Kind, position: Int) -> Size {
 // Locates the nearest item of one kind that's strictly before a position, which may be the size.
 pub fn Lanes.latest_before(self, kind: Kind, position: Int) -> Location? {
   require 0 <= position <= @size()
-  claim if result is some(found) {
+  tested claim if result is some(found) {
     found.kind == kind and found.position < position and @is_located(found)
   }
 
-  claim every later in 0..position {
+  tested claim every later in 0..position {
     if later > (result?.position else -1) { @kinds()[later] != kind }
   }
 
@@ -199,7 +199,7 @@ pub fn Lanes.latest_d_before(self, position: Int) -> edit D? {
 }
 
 pub fn Lanes.push(edit self, take item: Item<A, B, C, D>) {
-  claim identical(@items(), (old self).items() + [old item])
+  tested claim identical(@items(), (old self).items() + [old item])
 
   @insert(@tags.size, item)
 }
@@ -208,7 +208,7 @@ pub fn Lanes.push(edit self, take item: Item<A, B, C, D>) {
 pub fn Lanes.insert(edit self, position: Int, take item: Item<A, B, C, D>) {
   require 0 <= position <= @size()
   spec was = (old self).items()
-  claim identical(@items(), was[..position] + [old item] + was[position..])
+  tested claim identical(@items(), was[..position] + [old item] + was[position..])
 
   kind = item.kind()
   index = @tags.count_before(kind, position)
@@ -225,8 +225,8 @@ pub fn Lanes.insert(edit self, position: Int, take item: Item<A, B, C, D>) {
 // Takes out the item at a position, and moves the later ones down.
 pub fn Lanes.remove(edit self, position: Int) -> ignorable Item<A, B, C, D> {
   require 0 <= position < @size()
-  claim identical(result, (old self).items()[position])
-  claim identical(@items(), (old self).items().without(position))
+  tested claim identical(result, (old self).items()[position])
+  tested claim identical(@items(), (old self).items().without(position))
 
   kind = @tags.get(position)
   index = @tags.count_before(kind, position)
@@ -253,33 +253,33 @@ pub fn Lanes.lane_d(self) -> edit [D] { @d[..] }
 // Gives a lane's positions to new items, in order, and returns the old ones. It fails, and changes
 // nothing, unless there's exactly one for each position. The other three work the same way.
 pub fn Lanes.replace_a(edit self, take items: List<A>) -> ignorable List<A> fails WrongLength {
-  claim fails == (old items.size != (old self).kinds().count_of(:a))
-  claim identical(self, if fails { old self } else { Lanes { ..old self, a: old items } })
-  claim if succeeds { identical(result, old @a) }
+  tested claim fails == (old items.size != (old self).kinds().count_of(:a))
+  tested claim identical(self, if fails { old self } else { Lanes { ..old self, a: old items } })
+  tested claim if succeeds { identical(result, old @a) }
 
   replace_lane(edit @a, :a, items)
 }
 
 pub fn Lanes.replace_b(edit self, take items: List<B>) -> ignorable List<B> fails WrongLength {
-  claim fails == (old items.size != (old self).kinds().count_of(:b))
-  claim identical(self, if fails { old self } else { Lanes { ..old self, b: old items } })
-  claim if succeeds { identical(result, old @b) }
+  tested claim fails == (old items.size != (old self).kinds().count_of(:b))
+  tested claim identical(self, if fails { old self } else { Lanes { ..old self, b: old items } })
+  tested claim if succeeds { identical(result, old @b) }
 
   replace_lane(edit @b, :b, items)
 }
 
 pub fn Lanes.replace_c(edit self, take items: List<C>) -> ignorable List<C> fails WrongLength {
-  claim fails == (old items.size != (old self).kinds().count_of(:c))
-  claim identical(self, if fails { old self } else { Lanes { ..old self, c: old items } })
-  claim if succeeds { identical(result, old @c) }
+  tested claim fails == (old items.size != (old self).kinds().count_of(:c))
+  tested claim identical(self, if fails { old self } else { Lanes { ..old self, c: old items } })
+  tested claim if succeeds { identical(result, old @c) }
 
   replace_lane(edit @c, :c, items)
 }
 
 pub fn Lanes.replace_d(edit self, take items: List<D>) -> ignorable List<D> fails WrongLength {
-  claim fails == (old items.size != (old self).kinds().count_of(:d))
-  claim identical(self, if fails { old self } else { Lanes { ..old self, d: old items } })
-  claim if succeeds { identical(result, old @d) }
+  tested claim fails == (old items.size != (old self).kinds().count_of(:d))
+  tested claim identical(self, if fails { old self } else { Lanes { ..old self, d: old items } })
+  tested claim if succeeds { identical(result, old @d) }
 
   replace_lane(edit @d, :d, items)
 }
@@ -294,7 +294,7 @@ fn replace_lane<T: Owned>(edit lane: List<T>, kind: Kind, take items: List<T>) -
 
 // Walks the sequence in order, as batches that are each as long as they can be.
 pub fn Lanes.batches(self) -> Batches<A, B, C, D> {
-  claim identical(result.lanes, self) and result.position == 0
+  tested claim identical(result.lanes, self) and result.position == 0
 
   Batches { lanes: self, position: 0 }
 }
@@ -303,7 +303,7 @@ pub fn Lanes.batches(self) -> Batches<A, B, C, D> {
 pub fn Lanes.to_list<A: Owned + Copy, B: Owned + Copy, C: Owned + Copy, D: Owned + Copy>(
   self,
 ) -> List<Item<A, B, C, D>> {
-  claim identical(result, @items())
+  tested claim identical(result, @items())
 
   var items = List<Item<A, B, C, D>>()
   for position in 0..@tags.size {
@@ -334,9 +334,9 @@ pub type Batches<A: Owned, B: Owned, C: Owned = Unused, D: Owned = Unused> {
 
 pub Batches<A: Owned, B: Owned, C: Owned, D: Owned> is Iterator {
   fn next(edit self) -> Batch<A, B, C, D>? {
-    claim identical(@lanes, old @lanes)
-    claim (result is none) == (old @position >= @lanes.items().size)
-    claim if result is some(batch) {
+    tested claim identical(@lanes, old @lanes)
+    tested claim (result is none) == (old @position >= @lanes.items().size)
+    tested claim if result is some(batch) {
       batch.start == old @position and batch.end == @position and @lanes.is_batch(batch)
     }
 
@@ -347,8 +347,8 @@ pub Batches<A: Owned, B: Owned, C: Owned, D: Owned> is Iterator {
 }
 
 fn Lanes.batch_from(self, start: Size) -> Batch<A, B, C, D>? {
-  claim (result is none) == (start >= @items().size)
-  claim if result is some(batch) { batch.start == start and @is_batch(batch) }
+  tested claim (result is none) == (start >= @items().size)
+  tested claim if result is some(batch) { batch.start == start and @is_batch(batch) }
 
   Location { kind, index, .. } = try @locate(start)
   end = @tags.run_end(start)

@@ -16,33 +16,33 @@ data CountedBlock { tags: Block, before: [Size; 4] }
 // The last block always has room, so every position up to and including `size` has a block. Its
 // spare tags are all `:a`, so equal sequences have equal fields.
 pub type Tags { blocks: List<CountedBlock>, pub readonly size: Size }
-  claim all_hold(@blocks, kinds_in(@blocks, @size))
+  tested claim all_hold(@blocks, kinds_in(@blocks, @size))
 
 pub Tags is Equal
 
 // The tags as a plain list, which is what the claims are about.
 pub spec fn Tags.kinds(self) -> [Kind] {
-  claim result.size == @size
+  tested claim result.size == @size
 
   kinds_in(@blocks, @size)
 }
 
 pub fn Tags.new() -> Tags {
-  claim result.size == 0
+  tested claim result.size == 0
 
   Tags { blocks: [CountedBlock { tags: Block.new(), before: [0; 4] }], size: 0 }
 }
 
 pub fn Tags.get(self, position: Int) -> Kind {
   require 0 <= position < @size
-  claim result == @kinds()[position]
+  tested claim result == @kinds()[position]
 
   @blocks[position / width].tags.get(position % width)
 }
 
 pub fn Tags.count_before(self, kind: Kind, position: Int) -> Size {
   require 0 <= position <= @size
-  claim result == @kinds()[..position].count_of(kind)
+  tested claim result == @kinds()[..position].count_of(kind)
 
   block = @blocks[position / width]
   proof count_within(block, position / width, @kinds(), kind, position % width)
@@ -52,8 +52,8 @@ pub fn Tags.count_before(self, kind: Kind, position: Int) -> Size {
 // Finds the tag of this kind that has `index` others before it.
 pub fn Tags.position_of(self, kind: Kind, index: Int) -> Int {
   require 0 <= index < @count_before(kind, @size)
-  claim 0 <= result < @size and @kinds()[result] == kind
-  claim @kinds()[..result].count_of(kind) == index
+  tested claim 0 <= result < @size and @kinds()[result] == kind
+  tested claim @kinds()[..result].count_of(kind) == index
 
   // The tag is in the last block that has at most `index` before it.
   var first = 0, candidates = @blocks.size
@@ -85,8 +85,8 @@ pub fn Tags.position_of(self, kind: Kind, index: Int) -> Int {
 // Returns the position of the nearest earlier tag of this kind.
 pub fn Tags.latest_before(self, kind: Kind, position: Int) -> Int? {
   require 0 <= position <= @size
-  claim if result is some(found) { 0 <= found < position and @kinds()[found] == kind }
-  claim every i in 0..position {
+  tested claim if result is some(found) { 0 <= found < position and @kinds()[found] == kind }
+  tested claim every i in 0..position {
     if i > (result else -1) { @kinds()[i] != kind }
   }
 
@@ -114,9 +114,9 @@ pub fn Tags.latest_before(self, kind: Kind, position: Int) -> Int? {
 // Returns the first position after `start` whose tag differs from it, or else the size.
 pub fn Tags.run_end(self, start: Int) -> Int {
   require 0 <= start < @size
-  claim start < result <= @size
-  claim every i in start..result { @kinds()[i] == @kinds()[start] }
-  claim result == @size or @kinds()[result] != @kinds()[start]
+  tested claim start < result <= @size
+  tested claim every i in start..result { @kinds()[i] == @kinds()[start] }
+  tested claim result == @size or @kinds()[result] != @kinds()[start]
 
   kind = @get(start)
   var offset = start % width
@@ -138,7 +138,7 @@ pub fn Tags.run_end(self, start: Int) -> Int {
 
 pub fn Tags.insert(edit self, position: Int, kind: Kind) {
   require 0 <= position <= @size
-  claim @kinds() == (old self).kinds()[..position] + [kind] + (old self).kinds()[position..]
+  tested claim @kinds() == (old self).kinds()[..position] + [kind] + (old self).kinds()[position..]
 
   spec was = @kinds()
   spec now = inserted(was, position, kind)
@@ -176,7 +176,7 @@ pub fn Tags.insert(edit self, position: Int, kind: Kind) {
 
 pub fn Tags.remove(edit self, position: Int) {
   require 0 <= position < @size
-  claim @kinds() == (old self).kinds().without(position)
+  tested claim @kinds() == (old self).kinds().without(position)
 
   spec was = @kinds()
   spec now = removed(was, position)
