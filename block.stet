@@ -42,6 +42,9 @@ pub fn Block.get(self, offset: Offset) -> Kind {
   }
 }
 
+// The first tag as a number, for vector code.
+pub fn Block.first_code(self) -> u16 { u16((@low & 1) | ((@high & 1) << 1)) }
+
 // Moves the tags from `offset` on up by one, and returns the one that falls off the end.
 pub fn Block.insert(edit self, offset: Offset, kind: Kind) -> Kind {
   tested claim result == (old self).get(width - 1) and @get(offset) == kind

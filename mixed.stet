@@ -132,7 +132,9 @@ pub fn Lanes.get(self, position: Int) -> Item<read A, read B, read C, read D>? {
 // Says which lane a position's item is in, and where, or returns none if there's no such position.
 pub fn Lanes.locate(self, position: Int) -> Location? {
   tested claim (result is not none) == (0 <= position < @items().size)
-  tested claim if result is some(location) { location.position == position and @is_located(location) }
+  tested claim if result is some(location) {
+    location.position == position and @is_located(location)
+  }
 
   if not (0 <= position < @tags.size) { return none }
   kind = @tags.get(position)

@@ -62,3 +62,15 @@ test "every position can be edited, at sizes around a block's edge" {
     expect tags == start
   }
 }
+
+test "crossing the edge of a page or a section leaves no trace" {
+  kinds = mixed_kinds(each(2047, 4095, 65_535))
+  start = tags_of(kinds)
+  for position in [0, 2000, kinds.size] {
+    var tags = copy start
+    tags.insert(position, :d)
+    expect tags == tags_of(kinds[..position] + [Kind.d] + kinds[position..])
+    tags.remove(position)
+    expect tags == start
+  }
+}

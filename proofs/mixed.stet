@@ -19,7 +19,7 @@ proof fn insert_moves_indexes(was: [Kind], position: Int, kind: Kind) {
   claim every i in 0..position {
     index_of(now, i) == index_of(was, i) and (was[i] != kind or index_of(was, i) < index)
   } by {
-    tags.counts_grow(was, kind, i + 1, position)
+    counts_grow(was, kind, i + 1, position)
   }
 
   claim every i in position..was.size {
@@ -90,4 +90,9 @@ proof fn lane_is_filtered<A: Owned, B: Owned, C: Owned, D: Owned>(
     lane_is_filtered(lanes, kind, end - 1)
     prove identical(lanes.items()[..end], lanes.items()[..end - 1] + [lanes.items()[end - 1]])
   }
+}
+
+proof fn counts_grow(kinds: [Kind], kind: Kind, start: Int, end: Int) {
+  require 0 <= start <= end <= kinds.size
+  claim kinds[..start].count_of(kind) <= kinds[..end].count_of(kind)
 }
