@@ -79,6 +79,41 @@ pub fn Block.remove(edit self, offset: Offset, last: Kind) -> Kind {
   removed
 }
 
+// Moves all these blocks' tags up by one. `carried` comes in at the start, and the last is lost.
+pub simd fn shift_up(edit blocks: [Block], carried: Kind) {
+  var before = Block {
+    low: low_bit(carried) << (width - 1),
+    high: high_bit(carried) << (width - 1),
+  }
+
+  for edit block in blocks {
+    was = block
+    block = Block {
+      low: (was.low <<% 1) | (before.low >> (width - 1)),
+      high: (was.high <<% 1) | (before.high >> (width - 1)),
+    }
+
+    before = was
+  }
+}
+
+// Moves all these blocks' tags down by one. The first is lost, and an `:a` fills the end.
+pub simd fn shift_down(edit blocks: [Block]) {
+  require blocks.size > 0
+
+  last = blocks.size - 1
+  for number in 0..last {
+    block = blocks[number]
+    next = blocks[number + 1]
+    blocks[number] = Block {
+      low: (block.low >> 1) | (next.low <<% (width - 1)),
+      high: (block.high >> 1) | (next.high <<% (width - 1)),
+    }
+  }
+
+  blocks[last] = Block { low: blocks[last].low >> 1, high: blocks[last].high >> 1 }
+}
+
 pub fn Block.count(self, kind: Kind) -> Int {
   tested claim result == @kinds().count_of(kind)
 

@@ -47,3 +47,15 @@ test "the next tag of another kind agrees with a scan" (block: Block, kind: Kind
     expect block.next_other(kind, offset) == distance.map(it => offset + it)
   }
 }
+
+fn joined(blocks: [Block]) -> List<Kind> { blocks.flat_map(block => block.list()) }
+
+test "shifting blocks moves every tag by one" (first: Block, rest: List<Block>, carried: Kind) {
+  start = [first] + rest
+  model = joined(start)
+  var up = copy start, down = copy start
+  shift_up(edit up, carried)
+  expect joined(up) == [carried] + model[..model.size - 1]
+  shift_down(edit down)
+  expect joined(down) == model[1..] + [Kind.a]
+}

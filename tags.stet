@@ -97,9 +97,9 @@ pub fn Tags.insert(edit self, position: Int, kind: Kind) {
   tested claim @kinds() == (old self).kinds()[..position] + [kind] + (old self).kinds()[position..]
 
   first = position / width
-  var carried = @blocks[first].insert(position % width, kind)
+  carried = @blocks[first].insert(position % width, kind)
   if first + 1 < @blocks.size {
-    for edit later in @blocks[first + 1..] { carried = later.insert(0, carried) }
+    block.shift_up(edit @blocks[first + 1..], carried)
     @counts.adjust(@blocks, first + 1, kind, 1)
   }
 
@@ -132,7 +132,8 @@ pub fn Tags.remove(edit self, position: Int) {
   var carried = Kind.a
   if first + 1 < @blocks.size {
     @counts.adjust(@blocks, first + 1, kind, -1)
-    for edit later in reverse @blocks[first + 1..] { carried = later.remove(0, carried) }
+    carried = @blocks[first + 1].get(0)
+    block.shift_down(edit @blocks[first + 1..])
   }
 
   _ = @blocks[first].remove(position % width, carried)
