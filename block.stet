@@ -133,17 +133,14 @@ pub fn Block.offset_of(self, kind: Kind, index: Int) -> Offset {
   require 0 <= index < @count(kind)
   tested claim @get(result) == kind and @kinds()[..result].count_of(kind) == index
 
-  var offset = 0
-  for round, step in [32, 16, 8, 4, 2, 1] {
-    spec end = offset + (width >> round)
-
-    invariant @kinds()[..offset].count_of(kind) <= index < @kinds()[..end].count_of(kind)
-
-    if @count_before(kind, offset + step) <= index { offset += step }
+  // Three steps find the byte. Each chooses a value, since a branch couldn't be predicted.
+  var start = 0
+  for step in [32, 16, 8] {
+    start = if @count_before(kind, start + step) <= index { start + step } else { start }
   }
 
-  proof count_of_last(@kinds()[..offset + 1], kind)
-  offset
+  byte = Int((@matches(kind) >> start) & 0xff)
+  start + nth_set_bit[8 * byte + index - @count_before(kind, start)]
 }
 
 pub fn Block.latest_before(self, kind: Kind, offset: Offset) -> Offset? {
@@ -181,6 +178,12 @@ fn high_bit(kind: Kind) -> u64 { u64(Int(kind)) >> 1 }
 fn has_bit(word: u64, offset: Offset) -> Bool { ((word >> offset) & 1) == 1 }
 
 fn bits_below(offset: Offset) -> u64 { (u64(1) << offset) - 1 }
+
+// Entry `8 * byte + n` is the offset of the byte's set bit that has n others below it, if any.
+const nth_set_bit: [u8] =
+  List.filled_by(256 * 8, entry => { u8(set_bits(u64(entry / 8)).get(entry % 8) else 0) })
+
+fn set_bits(byte: u64) -> List<Int> { [0, 1, 2, 3, 4, 5, 6, 7].filter(bit => has_bit(byte, bit)) }
 
 fn highest_bit_below(word: u64, offset: Offset) -> Offset? {
   tested claim if result is some(found) { found < offset and has_bit(word, found) } by bits

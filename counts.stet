@@ -38,21 +38,24 @@ pub fn Counts.before(self, kind: Kind, number: Size) -> Int {
     + @pages[number / slots][Int(kind)][number % slots]
 }
 
-// Finds the last block that has at most `index` tags of this kind before it.
-pub inline fn Counts.last_at_most(self, kind: Kind, index: Size) -> Size {
+// Finds the last block that has at most `index` tags of this kind before it. Returns its number,
+// and how many fewer than `index` it has.
+pub inline fn Counts.last_at_most(self, kind: Kind, index: Size) -> (Size, Int) {
   var first: Size = 0, candidates = @sections.size
   while candidates > 1 {
     half = candidates / 2
 
-    // An `if` here would be a branch that can't be predicted.
-    first += half * Int(@sections[first + half].before[Int(kind)] <= index)
+    // Choosing a value takes no branch. `if … { first += half }` would take an unpredictable one.
+    first = if @sections[first + half].before[Int(kind)] <= index { first + half } else { first }
     candidates -= half
   }
 
   section = @sections[first]
   limit = u16(index - section.before[Int(kind)])
   page = first * slots + last_slot_at_most(section.pages[Int(kind)], limit)
-  page * slots + last_slot_at_most(@pages[page][Int(kind)], limit)
+  row = @pages[page][Int(kind)]
+  slot = last_slot_at_most(row, limit)
+  (page * slots + slot, Int(limit) - row[slot])
 }
 
 inline fn last_slot_at_most(row: [u16; slots], limit: u16) -> Slot {

@@ -142,7 +142,7 @@ pub fn Lanes.locate(self, position: Int) -> Location? {
 }
 
 // Returns the position of a lane's item, or none if the lane has no such index.
-pub fn Lanes.position_of(self, kind: Kind, index: Int) -> Size? {
+pub inline fn Lanes.position_of(self, kind: Kind, index: Int) -> Size? {
   tested claim (result is not none) == (0 <= index < @kinds().count_of(kind))
   tested claim if result is some(position) { @is_located(Location { position, kind, index }) }
 

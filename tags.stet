@@ -52,8 +52,8 @@ pub inline fn Tags.position_of(self, kind: Kind, index: Int) -> Int {
   tested claim 0 <= result < @size and @kinds()[result] == kind
   tested claim @kinds()[..result].count_of(kind) == index
 
-  number = @counts.last_at_most(kind, index)
-  number * width + @blocks[number].offset_of(kind, index - @counts.before(kind, number))
+  (number, in_block) = @counts.last_at_most(kind, index)
+  number * width + @blocks[number].offset_of(kind, in_block)
 }
 
 // Returns the position of the nearest earlier tag of this kind.
