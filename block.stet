@@ -152,6 +152,30 @@ pub fn Block.latest_before(self, kind: Kind, offset: Offset) -> Offset? {
   highest_bit_below(@matches(kind), offset)
 }
 
+// Finds the last tag of this kind.
+pub fn Block.last(self, kind: Kind) -> Offset {
+  require @count(kind) > 0
+  tested claim @get(result) == kind and every i in result + 1..width { @get(i) != kind }
+
+  width - 1 - @matches(kind).leading_zeros()
+}
+
+// Says how far before `offset` the nearest tag of this kind is, if that's at most 64. Those 64 tags
+// begin in the previous block.
+pub fn Block.distance_back(self, previous: Block, kind: Kind, offset: Offset) -> Int? {
+  spec both = previous.kinds() + @kinds()
+  tested claim if result is some(distance) {
+    1 <= distance <= width and both[width + offset - distance] == kind
+  }
+
+  tested claim every i in offset..width + offset {
+    if i > width + offset - (result else width + 1) { both[i] != kind }
+  }
+
+  window = ((@matches(kind) <<% 1) <<% (width - 1 - offset)) | (previous.matches(kind) >> offset)
+  if window == 0 { none } else { window.leading_zeros() + 1 }
+}
+
 // Finds the first tag at or after `offset` that isn't of this kind.
 pub fn Block.next_other(self, kind: Kind, offset: Offset) -> Offset? {
   tested claim if result is some(found) { found >= offset and @get(found) != kind }

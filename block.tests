@@ -59,3 +59,15 @@ test "shifting blocks moves every tag by one" (first: Block, rest: List<Block>, 
   shift_down(edit down)
   expect joined(down) == model[1..] + [Kind.a]
 }
+
+test "the last tag of a kind agrees with a scan" (block: Block, kind: Kind) {
+  if block.list().find_last(kind) is some(offset) { expect block.last(kind) == offset }
+}
+
+test "looking back 64 tags agrees with a scan" (previous: Block, block: Block, kind: Kind) {
+  model = joined([previous, block])
+  for offset in 0..width {
+    found = model[offset..offset + width].find_last(kind)
+    expect block.distance_back(previous, kind, offset) == found.map(it => width - it)
+  }
+}

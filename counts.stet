@@ -50,9 +50,23 @@ pub inline fn Counts.last_at_most(self, kind: Kind, index: Size) -> (Size, Int) 
     candidates -= half
   }
 
-  section = @sections[first]
-  limit = u16(index - section.before[Int(kind)])
-  page = first * slots + last_slot_at_most(section.pages[Int(kind)], limit)
+  @last_in_section(kind, first, u16(index - @sections[first].before[Int(kind)]))
+}
+
+// Finds the last block before this one that has any tag of this kind.
+pub inline fn Counts.last_with_any(self, kind: Kind, number: Size) -> Size? {
+  in_section = @pages[number / slots][Int(kind)][number % slots]
+  if in_section > 0 {
+    return @last_in_section(kind, number / section_blocks, in_section - 1).0
+  }
+
+  count = @sections[number / section_blocks].before[Int(kind)]
+  if count == 0 { none } else { @last_at_most(kind, count - 1).0 }
+}
+
+// Does the work of `last_at_most` within one section. `limit` counts from the section's start.
+inline fn Counts.last_in_section(self, kind: Kind, section: Size, limit: u16) -> (Size, Int) {
+  page = section * slots + last_slot_at_most(@sections[section].pages[Int(kind)], limit)
   row = @pages[page][Int(kind)]
   slot = last_slot_at_most(row, limit)
   (page * slots + slot, Int(limit) - row[slot])

@@ -160,7 +160,7 @@ pub fn Lanes.count_before(self, kind: Kind, position: Int) -> Size {
 }
 
 // Locates the nearest item of one kind that's strictly before a position, which may be the size.
-pub fn Lanes.latest_before(self, kind: Kind, position: Int) -> Location? {
+pub inline fn Lanes.latest_before(self, kind: Kind, position: Int) -> Location? {
   require 0 <= position <= @size()
   tested claim if result is some(found) {
     found.kind == kind and found.position < position and @is_located(found)
@@ -171,7 +171,7 @@ pub fn Lanes.latest_before(self, kind: Kind, position: Int) -> Location? {
   }
 
   found = try @tags.latest_before(kind, position)
-  Location { position: found, kind, index: @tags.count_before(kind, found) }
+  Location { position: found, kind, index: @tags.count_before(kind, position) - 1 }
 }
 
 // Lends the item that `latest_before` would locate. This never has to search, since it doesn't need

@@ -64,14 +64,17 @@ pub inline fn Tags.latest_before(self, kind: Kind, position: Int) -> Int? {
     if i > (result else -1) { @kinds()[i] != kind }
   }
 
-  // Unless the kind is rare, it's in the same block, which saves a search.
   number = position / width
-  if @blocks[number].latest_before(kind, position % width) is some(offset) {
-    return number * width + offset
+  block = @blocks[number]
+  if number == 0 { return block.latest_before(kind, position) }
+
+  // Unless the kind is rare, it's among the last 64 tags, which saves a search.
+  if block.distance_back(@blocks[number - 1], kind, position % width) is some(distance) {
+    return position - distance
   }
 
-  count = @counts.before(kind, number)
-  if count == 0 { none } else { @position_of(kind, count - 1) }
+  found = try @counts.last_with_any(kind, number)
+  found * width + @blocks[found].last(kind)
 }
 
 // Returns the first position after `start` whose tag differs from it, or else the size.
