@@ -187,6 +187,15 @@ pub fn Block.next_other(self, kind: Kind, offset: Offset) -> Offset? {
   if others == 0 { none } else { others.trailing_zeros() }
 }
 
+// Has a bit set for each tag after `offset` that differs from the one before it.
+pub fn Block.changes_after(self, offset: Offset) -> u64 {
+  tested claim every i in 0..width {
+    has_bit(result, i) == (i > offset and @get(i) != @get(i - 1))
+  }
+
+  ((@low ^ (@low <<% 1)) | (@high ^ (@high <<% 1))) & (~u64(1) <<% offset)
+}
+
 // Has a bit set for each tag of this kind.
 fn Block.matches(self, kind: Kind) -> u64 {
   tested claim every i in 0..width { has_bit(result, i) == (@get(i) == kind) }

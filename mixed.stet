@@ -298,7 +298,7 @@ fn replace_lane<T: Owned>(edit lane: List<T>, kind: Kind, take items: List<T>) -
 pub fn Lanes.batches(self) -> Batches<A, B, C, D> {
   tested claim identical(result.lanes, self) and result.position == 0
 
-  Batches { lanes: self, position: 0 }
+  Batches { lanes: self, position: 0, indexes: [0; 4], known_ends: 0 }
 }
 
 // Copies the items out, in their overall order.
@@ -329,10 +329,17 @@ pub data Batch<A, B, C = Unused, D = Unused> {
   items: Item<[A], [B], [C], [D]>,
 }
 
+// `indexes` has each lane's next index, and `known_ends` is for `Tags.next_run_end`.
 pub type Batches<A: Owned, B: Owned, C: Owned = Unused, D: Owned = Unused> {
   lanes: read Lanes<A, B, C, D>,
   position: Size,
+  indexes: [Size; 4],
+  known_ends: u64,
 }
+  tested claim @position <= @lanes.tags.size and @lanes.tags.are_known_ends(@known_ends, @position)
+  tested claim every kind: Kind {
+    @indexes[Int(kind)] == @lanes.kinds()[..@position].count_of(kind)
+  }
 
 pub Batches<A: Owned, B: Owned, C: Owned, D: Owned> is Iterator {
   fn next(edit self) -> Batch<A, B, C, D>? {
@@ -342,28 +349,28 @@ pub Batches<A: Owned, B: Owned, C: Owned, D: Owned> is Iterator {
       batch.start == old @position and batch.end == @position and @lanes.is_batch(batch)
     }
 
-    batch = try @lanes.batch_from(@position)
-    @position = batch.end
-    batch
+    start = @position
+    if start >= @lanes.tags.size { return none }
+    end = @lanes.tags.next_run_end(start, edit @known_ends)
+    @position = end
+    items: Item<[A], [B], [C], [D]> = match @lanes.tags.get(start) {
+      :a => :a(next_items(@lanes.a, edit @indexes[0], end - start))
+      :b => :b(next_items(@lanes.b, edit @indexes[1], end - start))
+      :c => :c(next_items(@lanes.c, edit @indexes[2], end - start))
+      :d => :d(next_items(@lanes.d, edit @indexes[3], end - start))
+    }
+
+    Batch { start, end, items }
   }
 }
 
-fn Lanes.batch_from(self, start: Size) -> Batch<A, B, C, D>? {
-  tested claim (result is none) == (start >= @items().size)
-  tested claim if result is some(batch) { batch.start == start and @is_batch(batch) }
+// Returns `count` items from `index` on, and moves `index` past them.
+inline fn next_items<T>(lane: [T], edit index: Size, count: Int) -> [T] {
+  from lane
 
-  Location { kind, index, .. } = try @locate(start)
-  end = @tags.run_end(start)
-  proof run_has_neighboring_indexes(@kinds(), start, end)
-  end_index = index + (end - start)
-  items: Item<[A], [B], [C], [D]> = match kind {
-    :a => :a(@a[index..end_index])
-    :b => :b(@b[index..end_index])
-    :c => :c(@c[index..end_index])
-    :d => :d(@d[index..end_index])
-  }
-
-  Batch { start, end, items }
+  start = index
+  index += count
+  lane[start..index]
 }
 
 // The claims above are written in terms of these definitions, which are never compiled.

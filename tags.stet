@@ -77,6 +77,30 @@ pub inline fn Tags.latest_before(self, kind: Kind, position: Int) -> Int? {
   found * width + @blocks[found].last(kind)
 }
 
+// Does what `run_end` does, for a caller that walks the runs in order. `known_ends` starts at 0,
+// and then remembers where the block's other runs end, so that most calls needn't read a tag.
+pub inline fn Tags.next_run_end(self, start: Int, edit known_ends: u64) -> Int {
+  require 0 <= start < @size
+  proved require @are_known_ends(known_ends, start)
+  tested claim result == @run_end(start) and @are_known_ends(known_ends, result)
+
+  if known_ends != 0 {
+    end = start / width * width + known_ends.trailing_zeros()
+    known_ends &= known_ends - 1
+    return end
+  }
+
+  end = @run_end(start)
+  known_ends = @blocks[end / width].changes_after(end % width)
+  end
+}
+
+pub spec fn Tags.are_known_ends(self, known_ends: u64, start: Int) -> Bool {
+  require 0 <= start <= @size
+
+  known_ends == 0 or known_ends == @blocks[start / width].changes_after(start % width)
+}
+
 // Returns the first position after `start` whose tag differs from it, or else the size.
 pub fn Tags.run_end(self, start: Int) -> Int {
   require 0 <= start < @size
