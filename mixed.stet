@@ -120,12 +120,14 @@ pub fn Lanes.get(self, position: Int) -> Item<read A, read B, read C, read D>? {
   tested claim (result is not none) == (0 <= position < @items().size)
   tested claim if result is some(item) { is_borrow_of(item, @items()[position]) }
 
-  Location { kind, index, .. } = try @locate(position)
-  match kind {
-    :a => :a(@a[index])
-    :b => :b(@b[index])
-    :c => :c(@c[index])
-    :d => :d(@d[index])
+  if not (0 <= position < @tags.size) { return none }
+
+  // Each arm counts for itself, so that fetching the item needn't wait for the tag to be decoded.
+  match @tags.get(position) {
+    :a => :a(@a[@tags.count_before(:a, position)])
+    :b => :b(@b[@tags.count_before(:b, position)])
+    :c => :c(@c[@tags.count_before(:c, position)])
+    :d => :d(@d[@tags.count_before(:d, position)])
   }
 }
 
