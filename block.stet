@@ -45,6 +45,17 @@ pub fn Block.get(self, offset: Offset) -> Kind {
 // The first tag as a number, for vector code.
 pub fn Block.first_code(self) -> u16 { u16((@low & 1) | ((@high & 1) << 1)) }
 
+// Changes a tag that's still `:a`.
+pub fn Block.set_spare(edit self, offset: Offset, kind: Kind) {
+  proved require @get(offset) == :a
+  tested claim every i in 0..width {
+    @get(i) == if i == offset { kind } else { (old self).get(i) }
+  }
+
+  @low |= low_bit(kind) << offset
+  @high |= high_bit(kind) << offset
+}
+
 // Moves the tags from `offset` on up by one, and returns the one that falls off the end.
 pub fn Block.insert(edit self, offset: Offset, kind: Kind) -> Kind {
   tested claim result == (old self).get(width - 1) and @get(offset) == kind

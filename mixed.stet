@@ -205,7 +205,13 @@ pub fn Lanes.latest_d_before(self, position: Int) -> edit D? {
 pub fn Lanes.push(edit self, take item: Item<A, B, C, D>) {
   tested claim identical(@items(), (old self).items() + [old item])
 
-  @insert(@tags.size, item)
+  @tags.push(item.kind())
+  match take item {
+    :a(value) => @a.push(value)
+    :b(value) => @b.push(value)
+    :c(value) => @c.push(value)
+    :d(value) => @d.push(value)
+  }
 }
 
 // Puts an item at a position, and moves the later ones up. The position may be the size.

@@ -131,16 +131,28 @@ pub fn Tags.insert(edit self, position: Int, kind: Kind) {
   }
 
   @size += 1
-  if @size % width == 0 {
-    last = @blocks.size - 1
-    var before: [Size; 4] = [0; 4]
-    for other in Kind.all {
-      before[Int(other)] = @counts.before(other, last) + @blocks[last].count(other)
-    }
+  if @size % width == 0 { add_block(edit @blocks, edit @counts) }
+}
 
-    @counts.push(before)
-    @blocks.push(Block.new())
+// Does what an insert at the end does, but has nothing to shift.
+pub fn Tags.push(edit self, kind: Kind) {
+  tested claim @kinds() == (old self).kinds() + [kind]
+
+  @blocks[@size / width].set_spare(@size % width, kind)
+  @size += 1
+  if @size % width == 0 { add_block(edit @blocks, edit @counts) }
+}
+
+// Adds an empty block after a full one.
+fn add_block(edit blocks: List<Block>, edit counts: Counts) {
+  last = blocks.size - 1
+  var before: [Size; 4] = [0; 4]
+  for kind in Kind.all {
+    before[Int(kind)] = counts.before(kind, last) + blocks[last].count(kind)
   }
+
+  counts.push(before)
+  blocks.push(Block.new())
 }
 
 pub fn Tags.remove(edit self, position: Int) {

@@ -25,7 +25,7 @@ fn run(steps: Steps) -> (Tags, List<Kind>) {
 
 fn tags_of(kinds: [Kind]) -> Tags {
   var tags = Tags.new()
-  for kind in kinds { tags.insert(tags.size, kind) }
+  for kind in kinds { tags.push(kind) }
   tags
 }
 
