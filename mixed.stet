@@ -315,19 +315,12 @@ pub fn Lanes.to_list<A: Owned + Copy, B: Owned + Copy, C: Owned + Copy, D: Owned
 ) -> List<Item<A, B, C, D>> {
   tested claim identical(result, @items())
 
-  var items = List<Item<A, B, C, D>>()
-  for position in 0..@tags.size {
-    kind = @tags.get(position)
-    index = @tags.count_before(kind, position)
-    items.push(match kind {
-      :a => :a(@a[index])
-      :b => :b(@b[index])
-      :c => :c(@c[index])
-      :d => :d(@d[index])
-    })
-  }
-
-  items
+  List.filled_by(@tags.size, position => match @tags.get(position) {
+    :a => :a(@a[@tags.count_before(:a, position)])
+    :b => :b(@b[@tags.count_before(:b, position)])
+    :c => :c(@c[@tags.count_before(:c, position)])
+    :d => :d(@d[@tags.count_before(:d, position)])
+  })
 }
 
 // Neighboring items of one kind, as a slice of their lane. They fill the positions `start..end`.
