@@ -21,15 +21,15 @@ pub Block is Equal
 pub spec fn Block.kinds(self) -> [Kind] {
   opaque
 
-  tested claim result.size == width
-  tested claim every offset in 0..width { result[offset] == @get(offset) }
+  claim result.size == width
+  claim every offset in 0..width { result[offset] == @get(offset) }
 
   range_list(0, width).map(offset => @get(offset))
 }
 
 // A new block is all `:a`.
 pub fn Block.new() -> Block {
-  tested claim every offset in 0..width { result.get(offset) == :a }
+  claim every offset in 0..width { result.get(offset) == :a }
 
   Block { low: 0, high: 0 }
 }
@@ -43,12 +43,16 @@ pub fn Block.get(self, offset: Offset) -> Kind {
 }
 
 // The first tag as a number, for vector code.
-pub fn Block.first_code(self) -> u16 { u16((@low & 1) | ((@high & 1) << 1)) }
+pub fn Block.first_code(self) -> u16 {
+  claim result == Int(@get(0))
+
+  u16((@low & 1) | ((@high & 1) << 1))
+}
 
 // Changes a tag that's still `:a`.
-pub fn Block.set_spare(edit self, offset: Offset, kind: Kind) {
+internal fn Block.set_spare(edit self, offset: Offset, kind: Kind) {
   proved require @get(offset) == :a
-  tested claim every i in 0..width {
+  claim every i in 0..width {
     @get(i) == if i == offset { kind } else { (old self).get(i) }
   }
 
@@ -58,12 +62,12 @@ pub fn Block.set_spare(edit self, offset: Offset, kind: Kind) {
 
 // Moves the tags from `offset` on up by one, and returns the one that falls off the end.
 pub fn Block.insert(edit self, offset: Offset, kind: Kind) -> Kind {
-  tested claim result == (old self).get(width - 1) and @get(offset) == kind
-  tested claim every i in 0..width {
+  claim result == (old self).get(width - 1) and @get(offset) == kind
+  claim every i in 0..width {
     if i < offset { @get(i) == (old self).get(i) }
   }
 
-  tested claim every i in 1..width {
+  claim every i in 1..width {
     if i > offset { @get(i) == (old self).get(i - 1) }
   }
 
@@ -75,12 +79,12 @@ pub fn Block.insert(edit self, offset: Offset, kind: Kind) -> Kind {
 
 // Removes and returns the tag at `offset`. The later ones move down, and `last` fills the end.
 pub fn Block.remove(edit self, offset: Offset, last: Kind) -> Kind {
-  tested claim result == (old self).get(offset) and @get(width - 1) == last
-  tested claim every i in 0..width {
+  claim result == (old self).get(offset) and @get(width - 1) == last
+  claim every i in 0..width {
     if i < offset { @get(i) == (old self).get(i) }
   }
 
-  tested claim every i in 0..width - 1 {
+  claim every i in 0..width - 1 {
     if i >= offset { @get(i) == (old self).get(i + 1) }
   }
 
@@ -92,6 +96,13 @@ pub fn Block.remove(edit self, offset: Offset, last: Kind) -> Kind {
 
 // Moves all these blocks' tags up by one. `carried` comes in at the start, and the last is lost.
 pub simd fn shift_up(edit blocks: [Block], carried: Kind) {
+  claim every number in 0..blocks.size {
+    blocks[number].is_shifted_up(
+      (old blocks)[number],
+      if number == 0 { carried } else { (old blocks)[number - 1].get(width - 1) },
+    )
+  }
+
   var before = Block {
     low: low_bit(carried) << (width - 1),
     high: high_bit(carried) << (width - 1),
@@ -99,11 +110,7 @@ pub simd fn shift_up(edit blocks: [Block], carried: Kind) {
 
   for edit block in blocks {
     was = block
-    block = Block {
-      low: (was.low <<% 1) | (before.low >> (width - 1)),
-      high: (was.high <<% 1) | (before.high >> (width - 1)),
-    }
-
+    block = was.shifted_up(before)
     before = was
   }
 }
@@ -111,52 +118,74 @@ pub simd fn shift_up(edit blocks: [Block], carried: Kind) {
 // Moves all these blocks' tags down by one. The first is lost, and an `:a` fills the end.
 pub simd fn shift_down(edit blocks: [Block]) {
   require blocks.size > 0
+  claim every number in 0..blocks.size {
+    blocks[number].is_shifted_down(
+      (old blocks)[number],
+      if number == blocks.size - 1 { :a } else { (old blocks)[number + 1].get(0) },
+    )
+  }
 
   last = blocks.size - 1
   for number in 0..last {
-    block = blocks[number]
-    next = blocks[number + 1]
-    blocks[number] = Block {
-      low: (block.low >> 1) | (next.low <<% (width - 1)),
-      high: (block.high >> 1) | (next.high <<% (width - 1)),
-    }
+    blocks[number] = blocks[number].shifted_down(blocks[number + 1])
   }
 
-  blocks[last] = Block { low: blocks[last].low >> 1, high: blocks[last].high >> 1 }
+  blocks[last] = blocks[last].shifted_down(Block.new())
+}
+
+inline fn Block.shifted_up(self, previous: Block) -> Block {
+  claim result.is_shifted_up(self, previous.get(width - 1))
+
+  Block {
+    low: (@low <<% 1) | (previous.low >> (width - 1)),
+    high: (@high <<% 1) | (previous.high >> (width - 1)),
+  }
+}
+
+inline fn Block.shifted_down(self, next: Block) -> Block {
+  claim result.is_shifted_down(self, next.get(0))
+
+  Block {
+    low: (@low >> 1) | (next.low <<% (width - 1)),
+    high: (@high >> 1) | (next.high <<% (width - 1)),
+  }
+}
+
+pub spec fn Block.is_shifted_up(self, was: Block, first: Kind) -> Bool {
+  @get(0) == first and every i in 1..width { @get(i) == was.get(i - 1) }
+}
+
+pub spec fn Block.is_shifted_down(self, was: Block, last: Kind) -> Bool {
+  @get(width - 1) == last and every i in 0..width - 1 { @get(i) == was.get(i + 1) }
 }
 
 pub fn Block.count(self, kind: Kind) -> Int {
-  tested claim result == @kinds().count_of(kind)
+  claim result == @kinds().count_of(kind)
 
   proof ones_count_all_tags(self, kind)
   @matches(kind).count_ones()
 }
 
 pub fn Block.count_before(self, kind: Kind, offset: Offset) -> Int {
-  tested claim result == @kinds()[..offset].count_of(kind)
+  claim result == @kinds()[..offset].count_of(kind)
 
   proof ones_count_tags(self, kind, offset)
-  (@matches(kind) & bits_below(offset)).count_ones()
+  ones_below(@matches(kind), offset)
 }
 
 // Finds the tag of this kind that has `index` others before it.
 pub fn Block.offset_of(self, kind: Kind, index: Int) -> Offset {
   require 0 <= index < @count(kind)
-  tested claim @get(result) == kind and @kinds()[..result].count_of(kind) == index
+  claim @get(result) == kind and @kinds()[..result].count_of(kind) == index
 
-  // Three steps find the byte. Each chooses a value, since a branch couldn't be predicted.
-  var start = 0
-  for step in [32, 16, 8] {
-    start = if @count_before(kind, start + step) <= index { start + step } else { start }
-  }
-
-  byte = Int((@matches(kind) >> start) & 0xff)
-  start + nth_set_bit[8 * byte + index - @count_before(kind, start)]
+  offset = nth_set_bit(@matches(kind), index)
+  proof ones_count_tags(self, kind, offset)
+  offset
 }
 
 pub fn Block.latest_before(self, kind: Kind, offset: Offset) -> Offset? {
-  tested claim if result is some(found) { found < offset and @get(found) == kind }
-  tested claim every i in 0..width {
+  claim if result is some(found) { found < offset and @get(found) == kind }
+  claim every i in 0..width {
     if (result else -1) < i < offset { @get(i) != kind }
   }
 
@@ -166,7 +195,7 @@ pub fn Block.latest_before(self, kind: Kind, offset: Offset) -> Offset? {
 // Finds the last tag of this kind.
 pub fn Block.last(self, kind: Kind) -> Offset {
   require @count(kind) > 0
-  tested claim @get(result) == kind and every i in result + 1..width { @get(i) != kind }
+  claim @get(result) == kind and every i in result + 1..width { @get(i) != kind }
 
   width - 1 - @matches(kind).leading_zeros()
 }
@@ -175,22 +204,23 @@ pub fn Block.last(self, kind: Kind) -> Offset {
 // begin in the previous block.
 pub fn Block.distance_back(self, previous: Block, kind: Kind, offset: Offset) -> Int? {
   spec both = previous.kinds() + @kinds()
-  tested claim if result is some(distance) {
+  claim if result is some(distance) {
     1 <= distance <= width and both[width + offset - distance] == kind
   }
 
-  tested claim every i in offset..width + offset {
+  claim every i in offset..width + offset {
     if i > width + offset - (result else width + 1) { both[i] != kind }
   }
 
-  window = ((@matches(kind) <<% 1) <<% (width - 1 - offset)) | (previous.matches(kind) >> offset)
-  if window == 0 { none } else { window.leading_zeros() + 1 }
+  window = bits_before(@matches(kind), previous.matches(kind), offset)
+  prove every i in 0..width { has_bit(window, i) == (both[offset + i] == kind) }
+  width - try highest_bit(window)
 }
 
 // Finds the first tag at or after `offset` that isn't of this kind.
 pub fn Block.next_other(self, kind: Kind, offset: Offset) -> Offset? {
-  tested claim if result is some(found) { found >= offset and @get(found) != kind }
-  tested claim every i in 0..width {
+  claim if result is some(found) { found >= offset and @get(found) != kind }
+  claim every i in 0..width {
     if offset <= i < (result else width) { @get(i) == kind }
   }
 
@@ -200,7 +230,7 @@ pub fn Block.next_other(self, kind: Kind, offset: Offset) -> Offset? {
 
 // Has a bit set for each tag after `offset` that differs from the one before it.
 pub fn Block.changes_after(self, offset: Offset) -> u64 {
-  tested claim every i in 0..width {
+  claim every i in 0..width {
     has_bit(result, i) == (i > offset and @get(i) != @get(i - 1))
   }
 
@@ -209,7 +239,7 @@ pub fn Block.changes_after(self, offset: Offset) -> u64 {
 
 // Has a bit set for each tag of this kind.
 fn Block.matches(self, kind: Kind) -> u64 {
-  tested claim every i in 0..width { has_bit(result, i) == (@get(i) == kind) }
+  claim every i in 0..width { has_bit(result, i) == (@get(i) == kind) }
 
   // Subtracting 1 turns a 0 into all ones, which flips the word without a branch.
   (@low ^ (low_bit(kind) -% 1)) & (@high ^ (high_bit(kind) -% 1))
@@ -224,19 +254,93 @@ fn has_bit(word: u64, offset: Offset) -> Bool { ((word >> offset) & 1) == 1 }
 fn bits_below(offset: Offset) -> u64 { (u64(1) << offset) - 1 }
 
 // Entry `8 * byte + n` is the offset of the byte's set bit that has n others below it, if any.
-const nth_set_bit: [u8] =
-  List.filled_by(256 * 8, entry => { u8(set_bits(u64(entry / 8)).get(entry % 8) else 0) })
+type BitOffsets = [u8; 2048]
+  where every entry in 0..2048 {
+    it[entry] < 8
+      and (entry % 8 >= u64(entry / 8).count_ones()
+        or is_nth_set_bit(u64(entry / 8), entry % 8, it[entry]))
+  }
 
-fn set_bits(byte: u64) -> List<Int> { [0, 1, 2, 3, 4, 5, 6, 7].filter(bit => has_bit(byte, bit)) }
+const bit_offsets: BitOffsets = list_bit_offsets()
+
+fn list_bit_offsets() -> [u8; 2048] {
+  var offsets = [u8(0); 2048]
+  for byte in 0..256 {
+    for bit in 0..8 {
+      if has_bit(u64(byte), bit) { offsets[8 * byte + ones_below(u64(byte), bit)] = u8(bit) }
+    }
+  }
+
+  offsets
+}
+
+fn ones_below(word: u64, offset: Offset) -> Int { (word & bits_below(offset)).count_ones() }
+
+fn is_nth_set_bit(word: u64, index: Int, offset: Offset) -> Bool {
+  has_bit(word, offset) and ones_below(word, offset) == index
+}
+
+// Finds the set bit that has `index` others below it.
+inline fn nth_set_bit(word: u64, index: Int) -> Offset {
+  proved require 0 <= index < word.count_ones()
+  claim is_nth_set_bit(word, index, result)
+
+  start = byte_of_nth_set_bit(word, index)
+  byte = (word >> start) & 0xff
+  bit = bit_offsets[8 * Int(byte) + index - ones_below(word, start)]
+  proof bit_of_byte(word, start, bit)
+  start + bit
+}
+
+// Returns the offset at which that bit's byte starts. Each step chooses a value, since a branch
+// couldn't be predicted.
+inline fn byte_of_nth_set_bit(word: u64, index: Int) -> Offset {
+  proved require 0 <= index < word.count_ones()
+  claim result <= width - 8
+  claim 0 <= index - ones_below(word, result) < ((word >> result) & 0xff).count_ones()
+
+  var start = 0
+  for round, step in [32, 16, 8] {
+    invariant 0 <= start <= width - (width >> round)
+    invariant ones_below(word, start) <= index < ones_up_to(word, start + (width >> round))
+
+    start = if ones_below(word, start + step) <= index { start + step } else { start }
+  }
+
+  proof one_more_byte(word, start)
+  start
+}
+
+// Returns the 64 bits before `offset`, which begin in the previous word.
+fn bits_before(word: u64, previous: u64, offset: Offset) -> u64 {
+  claim every i in 0..64 {
+    has_bit(result, i)
+      == if offset + i < width {
+        has_bit(previous, offset + i)
+      } else {
+        has_bit(word, offset + i - width)
+      }
+  } by bits
+
+  ((word <<% 1) <<% (width - 1 - offset)) | (previous >> offset)
+}
+
+fn highest_bit(word: u64) -> Offset? {
+  claim if result is some(found) { has_bit(word, found) } by bits
+  claim every i in 0..64 {
+    if i > (result else -1) { not has_bit(word, i) }
+  } by bits
+
+  if word == 0 { none } else { width - 1 - word.leading_zeros() }
+}
 
 fn highest_bit_below(word: u64, offset: Offset) -> Offset? {
-  tested claim if result is some(found) { found < offset and has_bit(word, found) } by bits
-  tested claim every i in 0..64 {
+  claim if result is some(found) { found < offset and has_bit(word, found) } by bits
+  claim every i in 0..64 {
     if (result else -1) < i < offset { not has_bit(word, i) }
   } by bits
 
-  earlier = word & bits_below(offset)
-  if earlier == 0 { none } else { width - 1 - earlier.leading_zeros() }
+  highest_bit(word & bits_below(offset))
 }
 
 fn with_bit_inserted(word: u64, offset: Offset, bit: u64) -> u64 {

@@ -25,8 +25,8 @@ pub Unused is Equal
 pub type Item<A, B, C = Unused, D = Unused> = a(A) | b(B) | c(C) | d(D)
 
 pub fn Item.kind(self) -> Kind {
-  tested claim (result == :a) == (self is :a(_)) and (result == :b) == (self is :b(_))
-  tested claim (result == :c) == (self is :c(_)) and (result == :d) == (self is :d(_))
+  claim (result == :a) == (self is :a(_)) and (result == :b) == (self is :b(_))
+  claim (result == :c) == (self is :c(_)) and (result == :d) == (self is :d(_))
 
   match self {
     :a(_) => :a
@@ -57,8 +57,8 @@ pub type Lanes<A: Owned, B: Owned, C: Owned = Unused, D: Owned = Unused> {
   c: List<C>,
   d: List<D>,
 }
-  tested claim @a.size == @tags.kinds().count_of(:a) and @b.size == @tags.kinds().count_of(:b)
-  tested claim @c.size == @tags.kinds().count_of(:c) and @d.size == @tags.kinds().count_of(:d)
+  claim @a.size == @tags.kinds().count_of(:a) and @b.size == @tags.kinds().count_of(:b)
+  claim @c.size == @tags.kinds().count_of(:c) and @d.size == @tags.kinds().count_of(:d)
 
 // Two sequences are equal if they have equal items in the same order.
 pub Lanes is Equal
@@ -67,9 +67,9 @@ pub Lanes is Equal
 pub spec fn Lanes.items(self) -> [Item<A, B, C, D>] {
   opaque
 
-  tested claim result.size == @kinds().size
-  tested claim every position in 0..result.size { identical(result[position], @item_at(position)) }
-  tested claim every position in 0..result.size { result[position].kind() == @kinds()[position] }
+  claim result.size == @kinds().size
+  claim every position in 0..result.size { identical(result[position], @item_at(position)) }
+  claim every position in 0..result.size { result[position].kind() == @kinds()[position] }
 
   range_list(0, @tags.size).map(position => @item_at(position))
 }
@@ -78,13 +78,13 @@ pub spec fn Lanes.items(self) -> [Item<A, B, C, D>] {
 pub spec fn Lanes.kinds(self) -> [Kind] { @tags.kinds() }
 
 pub fn Lanes.new() -> Lanes<A, B, C, D> {
-  tested claim result.items().size == 0
+  claim result.items().size == 0
 
   Lanes { tags: Tags.new(), a: [], b: [], c: [], d: [] }
 }
 
 pub fn Lanes.of(take items: List<Item<A, B, C, D>>) -> Lanes<A, B, C, D> {
-  tested claim identical(result.items(), old items)
+  claim identical(result.items(), old items)
 
   var lanes = Lanes<A, B, C, D>.new()
   for item in take items { lanes.push(item) }
@@ -92,20 +92,20 @@ pub fn Lanes.of(take items: List<Item<A, B, C, D>>) -> Lanes<A, B, C, D> {
 }
 
 pub fn Lanes.size(self) -> Size {
-  tested claim result == @items().size
+  claim result == @items().size
 
   @tags.size
 }
 
 pub fn Lanes.is_empty(self) -> Bool {
-  tested claim result == (@items().size == 0)
+  claim result == (@items().size == 0)
 
   @tags.size == 0
 }
 
 // Returns the number of items in one lane.
 pub fn Lanes.count(self, kind: Kind) -> Size {
-  tested claim result == @kinds().count_of(kind)
+  claim result == @kinds().count_of(kind)
 
   match kind {
     :a => @a.size
@@ -117,8 +117,8 @@ pub fn Lanes.count(self, kind: Kind) -> Size {
 
 // Borrows the item at a position, or returns none if there's no such position.
 pub fn Lanes.get(self, position: Int) -> Item<read A, read B, read C, read D>? {
-  tested claim (result is not none) == (0 <= position < @items().size)
-  tested claim if result is some(item) { is_borrow_of(item, @items()[position]) }
+  claim (result is not none) == (0 <= position < @items().size)
+  claim if result is some(item) { is_borrow_of(item, @items()[position]) }
 
   if not (0 <= position < @tags.size) { return none }
 
@@ -133,10 +133,8 @@ pub fn Lanes.get(self, position: Int) -> Item<read A, read B, read C, read D>? {
 
 // Says which lane a position's item is in, and where, or returns none if there's no such position.
 pub fn Lanes.locate(self, position: Int) -> Location? {
-  tested claim (result is not none) == (0 <= position < @items().size)
-  tested claim if result is some(location) {
-    location.position == position and @is_located(location)
-  }
+  claim (result is not none) == (0 <= position < @items().size)
+  claim if result is some(location) { location.position == position and @is_located(location) }
 
   if not (0 <= position < @tags.size) { return none }
   kind = @tags.get(position)
@@ -145,8 +143,8 @@ pub fn Lanes.locate(self, position: Int) -> Location? {
 
 // Returns the position of a lane's item, or none if the lane has no such index.
 pub inline fn Lanes.position_of(self, kind: Kind, index: Int) -> Size? {
-  tested claim (result is not none) == (0 <= index < @kinds().count_of(kind))
-  tested claim if result is some(position) { @is_located(Location { position, kind, index }) }
+  claim (result is not none) == (0 <= index < @kinds().count_of(kind))
+  claim if result is some(position) { @is_located(Location { position, kind, index }) }
 
   if not (0 <= index < @count(kind)) { return none }
   @tags.position_of(kind, index)
@@ -156,7 +154,7 @@ pub inline fn Lanes.position_of(self, kind: Kind, index: Int) -> Size? {
 // part of a lane that lies between two positions.
 pub fn Lanes.count_before(self, kind: Kind, position: Int) -> Size {
   require 0 <= position <= @size()
-  tested claim result == @kinds()[..position].count_of(kind)
+  claim result == @kinds()[..position].count_of(kind)
 
   @tags.count_before(kind, position)
 }
@@ -164,15 +162,16 @@ pub fn Lanes.count_before(self, kind: Kind, position: Int) -> Size {
 // Locates the nearest item of one kind that's strictly before a position, which may be the size.
 pub inline fn Lanes.latest_before(self, kind: Kind, position: Int) -> Location? {
   require 0 <= position <= @size()
-  tested claim if result is some(found) {
+  claim if result is some(found) {
     found.kind == kind and found.position < position and @is_located(found)
   }
 
-  tested claim every later in 0..position {
+  claim every later in 0..position {
     if later > (result?.position else -1) { @kinds()[later] != kind }
   }
 
   found = try @tags.latest_before(kind, position)
+  proof latest_is_last_counted(@kinds(), found, position)
   Location { position: found, kind, index: @tags.count_before(kind, position) - 1 }
 }
 
@@ -203,8 +202,9 @@ pub fn Lanes.latest_d_before(self, position: Int) -> edit D? {
 }
 
 pub fn Lanes.push(edit self, take item: Item<A, B, C, D>) {
-  tested claim identical(@items(), (old self).items() + [old item])
+  claim identical(@items(), (old self).items() + [old item])
 
+  proof insert_moves_indexes(@kinds(), @tags.size, item.kind())
   @tags.push(item.kind())
   match take item {
     :a(value) => @a.push(value)
@@ -218,7 +218,7 @@ pub fn Lanes.push(edit self, take item: Item<A, B, C, D>) {
 pub fn Lanes.insert(edit self, position: Int, take item: Item<A, B, C, D>) {
   require 0 <= position <= @size()
   spec was = (old self).items()
-  tested claim identical(@items(), was[..position] + [old item] + was[position..])
+  claim identical(@items(), was[..position] + [old item] + was[position..])
 
   kind = item.kind()
   index = @tags.count_before(kind, position)
@@ -235,8 +235,8 @@ pub fn Lanes.insert(edit self, position: Int, take item: Item<A, B, C, D>) {
 // Takes out the item at a position, and moves the later ones down.
 pub fn Lanes.remove(edit self, position: Int) -> ignorable Item<A, B, C, D> {
   require 0 <= position < @size()
-  tested claim identical(result, (old self).items()[position])
-  tested claim identical(@items(), (old self).items().without(position))
+  claim identical(result, (old self).items()[position])
+  claim identical(@items(), (old self).items().without(position))
 
   kind = @tags.get(position)
   index = @tags.count_before(kind, position)
@@ -263,33 +263,33 @@ pub fn Lanes.lane_d(self) -> edit [D] { @d[..] }
 // Gives a lane's positions to new items, in order, and returns the old ones. It fails, and changes
 // nothing, unless there's exactly one for each position. The other three work the same way.
 pub fn Lanes.replace_a(edit self, take items: List<A>) -> ignorable List<A> fails WrongLength {
-  tested claim fails == (old items.size != (old self).kinds().count_of(:a))
-  tested claim identical(self, if fails { old self } else { Lanes { ..old self, a: old items } })
-  tested claim if succeeds { identical(result, old @a) }
+  claim fails == (old items.size != (old self).kinds().count_of(:a))
+  claim identical(self, if fails { old self } else { Lanes { ..old self, a: old items } })
+  claim if succeeds { identical(result, old @a) }
 
   replace_lane(edit @a, :a, items)
 }
 
 pub fn Lanes.replace_b(edit self, take items: List<B>) -> ignorable List<B> fails WrongLength {
-  tested claim fails == (old items.size != (old self).kinds().count_of(:b))
-  tested claim identical(self, if fails { old self } else { Lanes { ..old self, b: old items } })
-  tested claim if succeeds { identical(result, old @b) }
+  claim fails == (old items.size != (old self).kinds().count_of(:b))
+  claim identical(self, if fails { old self } else { Lanes { ..old self, b: old items } })
+  claim if succeeds { identical(result, old @b) }
 
   replace_lane(edit @b, :b, items)
 }
 
 pub fn Lanes.replace_c(edit self, take items: List<C>) -> ignorable List<C> fails WrongLength {
-  tested claim fails == (old items.size != (old self).kinds().count_of(:c))
-  tested claim identical(self, if fails { old self } else { Lanes { ..old self, c: old items } })
-  tested claim if succeeds { identical(result, old @c) }
+  claim fails == (old items.size != (old self).kinds().count_of(:c))
+  claim identical(self, if fails { old self } else { Lanes { ..old self, c: old items } })
+  claim if succeeds { identical(result, old @c) }
 
   replace_lane(edit @c, :c, items)
 }
 
 pub fn Lanes.replace_d(edit self, take items: List<D>) -> ignorable List<D> fails WrongLength {
-  tested claim fails == (old items.size != (old self).kinds().count_of(:d))
-  tested claim identical(self, if fails { old self } else { Lanes { ..old self, d: old items } })
-  tested claim if succeeds { identical(result, old @d) }
+  claim fails == (old items.size != (old self).kinds().count_of(:d))
+  claim identical(self, if fails { old self } else { Lanes { ..old self, d: old items } })
+  claim if succeeds { identical(result, old @d) }
 
   replace_lane(edit @d, :d, items)
 }
@@ -304,7 +304,7 @@ fn replace_lane<T: Owned>(edit lane: List<T>, kind: Kind, take items: List<T>) -
 
 // Walks the sequence in order, as batches that are each as long as they can be.
 pub fn Lanes.batches(self) -> Batches<A, B, C, D> {
-  tested claim identical(result.lanes, self) and result.position == 0
+  claim identical(result.lanes, self) and result.position == 0
 
   Batches { lanes: self, position: 0, indexes: [0; 4], known_ends: 0 }
 }
@@ -313,7 +313,7 @@ pub fn Lanes.batches(self) -> Batches<A, B, C, D> {
 pub fn Lanes.to_list<A: Owned + Copy, B: Owned + Copy, C: Owned + Copy, D: Owned + Copy>(
   self,
 ) -> List<Item<A, B, C, D>> {
-  tested claim identical(result, @items())
+  claim identical(result, @items())
 
   List.filled_by(@tags.size, position => match @tags.get(position) {
     :a => :a(@a[@tags.count_before(:a, position)])
@@ -337,22 +337,23 @@ pub type Batches<A: Owned, B: Owned, C: Owned = Unused, D: Owned = Unused> {
   indexes: [Size; 4],
   known_ends: u64,
 }
-  tested claim @position <= @lanes.tags.size and @lanes.tags.are_known_ends(@known_ends, @position)
-  tested claim every kind: Kind {
+  claim @position <= @lanes.tags.size and @lanes.tags.are_known_ends(@known_ends, @position)
+  claim every kind: Kind {
     @indexes[Int(kind)] == @lanes.kinds()[..@position].count_of(kind)
   }
 
 pub Batches<A: Owned, B: Owned, C: Owned, D: Owned> is Iterator {
   fn next(edit self) -> Batch<A, B, C, D>? {
-    tested claim identical(@lanes, old @lanes)
-    tested claim (result is none) == (old @position >= @lanes.items().size)
-    tested claim if result is some(batch) {
+    claim identical(@lanes, old @lanes)
+    claim (result is none) == (old @position >= @lanes.items().size)
+    claim if result is some(batch) {
       batch.start == old @position and batch.end == @position and @lanes.is_batch(batch)
     }
 
     start = @position
     if start >= @lanes.tags.size { return none }
     end = @lanes.tags.next_run_end(start, edit @known_ends)
+    proof run_has_neighboring_indexes(@lanes.kinds(), start, end)
     @position = end
     items: Item<[A], [B], [C], [D]> = match @lanes.tags.get(start) {
       :a => :a(next_items(@lanes.a, edit @indexes[0], end - start))

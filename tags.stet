@@ -3,64 +3,73 @@
 //
 // The price is that an insert or a removal visits every later block. A tree would avoid that, but
 // would slow every read, and the lanes have to move their later items in any case.
+//
+// Here and in the modules below, a function with a `proved require` is `internal`. If it were
+// `pub`, every importer's release would have to prove its calls again.
 
 part proofs/tags
 
 import ./block { Block, Kind, width }
-import ./counts { Counts }
+import ./counts { Adjustment, Counts, rises_by_blocks }
 
 // The last block always has room, so every position up to and including `size` has a block. Its
 // spare tags are all `:a`, so equal sequences have equal fields.
 pub type Tags { blocks: List<Block>, counts: Counts, pub readonly size: Size }
-  tested claim all_hold(@blocks, @counts, kinds_in(@blocks, @size))
+  claim all_hold(@blocks, @counts, kinds_in(@blocks, @size))
 
 pub Tags is Equal
 
 // The tags as a plain list, which is what the claims are about.
 pub spec fn Tags.kinds(self) -> [Kind] {
-  tested claim result.size == @size
+  claim result.size == @size
 
   kinds_in(@blocks, @size)
 }
 
 pub fn Tags.new() -> Tags {
-  tested claim result.size == 0
+  claim result.size == 0
 
-  var counts = Counts.new()
-  counts.push([0; 4])
-  Tags { blocks: [Block.new()], counts, size: 0 }
+  Tags { blocks: [Block.new()], counts: Counts.new(), size: 0 }
 }
 
 pub fn Tags.get(self, position: Int) -> Kind {
   require 0 <= position < @size
-  tested claim result == @kinds()[position]
+  claim result == @kinds()[position]
 
   @blocks[position / width].get(position % width)
 }
 
 pub fn Tags.count_before(self, kind: Kind, position: Int) -> Size {
   require 0 <= position <= @size
-  tested claim result == @kinds()[..position].count_of(kind)
+  claim result == @kinds()[..position].count_of(kind)
 
   number = position / width
+  proof count_within(@blocks[number], number, @kinds(), kind, position % width)
   @counts.before(kind, number) + @blocks[number].count_before(kind, position % width)
 }
 
 // Finds the tag of this kind that has `index` others before it.
-pub inline fn Tags.position_of(self, kind: Kind, index: Int) -> Int {
+internal inline fn Tags.position_of(self, kind: Kind, index: Int) -> Int {
   proved require 0 <= index < @kinds().count_of(kind)
-  tested claim 0 <= result < @size and @kinds()[result] == kind
-  tested claim @kinds()[..result].count_of(kind) == index
+  claim 0 <= result < @size and @kinds()[result] == kind
+  claim @kinds()[..result].count_of(kind) == index
 
+  proof counts_grow(@kinds(), kind, (@blocks.size - 1) * width, @size)
   (number, in_block) = @counts.last_at_most(kind, index)
-  number * width + @blocks[number].offset_of(kind, in_block)
+  block = @blocks[number]
+  spec used = min(width, @size - number * width)
+  proof count_within(block, number, @kinds(), kind, used)
+  proof counts_grow(block.kinds(), kind, used, width)
+  offset = block.offset_of(kind, in_block)
+  proof found_within(block, number, @kinds(), kind, offset)
+  number * width + offset
 }
 
 // Returns the position of the nearest earlier tag of this kind.
 pub inline fn Tags.latest_before(self, kind: Kind, position: Int) -> Int? {
   require 0 <= position <= @size
-  tested claim if result is some(found) { 0 <= found < position and @kinds()[found] == kind }
-  tested claim every i in 0..position {
+  claim if result is some(found) { 0 <= found < position and @kinds()[found] == kind }
+  claim every i in 0..position {
     if i > (result else -1) { @kinds()[i] != kind }
   }
 
@@ -73,19 +82,37 @@ pub inline fn Tags.latest_before(self, kind: Kind, position: Int) -> Int? {
     return position - distance
   }
 
-  found = try @counts.last_with_any(kind, number)
+  spec start = number * width
+  prove every i in start..position { @kinds()[i] != kind }
+
+  found = @counts.last_with_any(kind, number) else {
+    proof none_between(@kinds(), kind, 0, start)
+    return none
+  }
+
+  proof count_within(@blocks[found], found, @kinds(), kind, width)
+  proof none_between(@kinds(), kind, (found + 1) * width, start)
+  prove every i in found * width..(found + 1) * width {
+    @kinds()[i] == @blocks[found].get(i - found * width)
+  }
+
   found * width + @blocks[found].last(kind)
 }
 
 // Does what `run_end` does, for a caller that walks the runs in order. `known_ends` starts at 0,
 // and then remembers where the block's other runs end, so that most calls needn't read a tag.
-pub inline fn Tags.next_run_end(self, start: Int, edit known_ends: u64) -> Int {
+internal inline fn Tags.next_run_end(self, start: Int, edit known_ends: u64) -> Int {
   require 0 <= start < @size
   proved require @are_known_ends(known_ends, start)
-  tested claim result == @run_end(start) and @are_known_ends(known_ends, result)
+  claim @is_run(start, result) and @are_known_ends(known_ends, result)
 
   if known_ends != 0 {
     end = start / width * width + known_ends.trailing_zeros()
+    proof @blocks[start / width].lowest_change(start % width)
+    prove every i in start..=end {
+      padded(@kinds(), i) == @blocks[start / width].get(i - start / width * width)
+    }
+
     known_ends &= known_ends - 1
     return end
   }
@@ -95,6 +122,13 @@ pub inline fn Tags.next_run_end(self, start: Int, edit known_ends: u64) -> Int {
   end
 }
 
+// Whether the tags in `start..end` are alike, and the next one, if any, differs.
+pub spec fn Tags.is_run(self, start: Int, end: Int) -> Bool {
+  0 <= start < end <= @size
+    and (every i in start..end { @kinds()[i] == @kinds()[start] })
+    and (end == @size or @kinds()[end] != @kinds()[start])
+}
+
 pub spec fn Tags.are_known_ends(self, known_ends: u64, start: Int) -> Bool {
   require 0 <= start <= @size
 
@@ -102,17 +136,27 @@ pub spec fn Tags.are_known_ends(self, known_ends: u64, start: Int) -> Bool {
 }
 
 // Returns the first position after `start` whose tag differs from it, or else the size.
-pub fn Tags.run_end(self, start: Int) -> Int {
+fn Tags.run_end(self, start: Int) -> Int {
   require 0 <= start < @size
-  tested claim start < result <= @size
-  tested claim every i in start..result { @kinds()[i] == @kinds()[start] }
-  tested claim result == @size or @kinds()[result] != @kinds()[start]
+  claim @is_run(start, result)
 
   kind = @get(start)
   var offset = start % width
   for number in start / width..@blocks.size {
+    invariant 0 <= offset < width and number * width + offset == max(start, number * width)
+    invariant every i in start..number * width { padded(@kinds(), i) == kind }
+
+    prove every i in number * width..(number + 1) * width {
+      padded(@kinds(), i) == @blocks[number].get(i - number * width)
+    }
+
     // A difference among the spare tags is at the size exactly, since they're all alike.
-    if @blocks[number].next_other(kind, offset) is some(end) { return number * width + end }
+    if @blocks[number].next_other(kind, offset) is some(end) {
+      prove every i in start..number * width + end { padded(@kinds(), i) == kind }
+      prove padded(@kinds(), number * width + end) != kind
+      return number * width + end
+    }
+
     offset = 0
   }
 
@@ -121,59 +165,109 @@ pub fn Tags.run_end(self, start: Int) -> Int {
 
 pub fn Tags.insert(edit self, position: Int, kind: Kind) {
   require 0 <= position <= @size
-  tested claim @kinds() == (old self).kinds()[..position] + [kind] + (old self).kinds()[position..]
+  claim @kinds() == (old self).kinds()[..position] + [kind] + (old self).kinds()[position..]
 
+  spec was = @kinds()
+  spec now = inserted(was, position, kind)
   first = position / width
   carried = @blocks[first].insert(position % width, kind)
+  prove holds(@blocks[first], first, now) and carried == padded(now, (first + 1) * width)
   if first + 1 < @blocks.size {
     block.shift_up(edit @blocks[first + 1..], carried)
+    prove blocks_hold(@blocks, now)
+    spec adjustment = Adjustment { blocks: @blocks, start: first + 1, kind, step: 1 }
+    prove every other: Kind {
+      counts_fit(adjustment.applied(@counts.of(other), other), now, other)
+    } by {
+      adjusted_for_insert(@counts.of(other), @blocks, was, position, kind, other)
+    }
+
     @counts.adjust(@blocks, first + 1, kind, 1)
+  } else {
+    proof counts_still_hold(@counts, was, now)
   }
 
+  prove blocks_hold(@blocks, now) and counts_hold(@counts, now)
   @size += 1
+  proof read_back(@blocks, now)
   if @size % width == 0 { add_block(edit @blocks, edit @counts) }
+  proof read_back(@blocks, now)
 }
 
 // Does what an insert at the end does, but has nothing to shift.
 pub fn Tags.push(edit self, kind: Kind) {
-  tested claim @kinds() == (old self).kinds() + [kind]
+  claim @kinds() == (old self).kinds() + [kind]
 
+  spec now = @kinds() + [kind]
+  proof counts_still_hold(@counts, @kinds(), now)
   @blocks[@size / width].set_spare(@size % width, kind)
+  prove blocks_hold(@blocks, now)
   @size += 1
+  proof read_back(@blocks, now)
   if @size % width == 0 { add_block(edit @blocks, edit @counts) }
+  proof read_back(@blocks, now)
 }
 
 // Adds an empty block after a full one.
 fn add_block(edit blocks: List<Block>, edit counts: Counts) {
-  last = blocks.size - 1
-  var before: [Size; 4] = [0; 4]
-  for kind in Kind.all {
-    before[Int(kind)] = counts.before(kind, last) + blocks[last].count(kind)
+  proved require counts.size == blocks.size
+    and counts_hold(counts, kinds_in(blocks, blocks.size * width))
+  claim all_hold(blocks, counts, kinds_in(old blocks, old blocks.size * width))
+
+  spec kinds = kinds_in(blocks, blocks.size * width)
+  last = blocks[blocks.size - 1]
+  prove blocks_hold(blocks, kinds)
+  prove every kind: Kind {
+    counts.of(kind)[blocks.size - 1] + last.count(kind) == kinds.count_of(kind)
+  } by {
+    count_within(last, blocks.size - 1, kinds, kind, width)
   }
 
-  counts.push(before)
+  counts.push(last)
   blocks.push(Block.new())
 }
 
 pub fn Tags.remove(edit self, position: Int) {
   require 0 <= position < @size
-  tested claim @kinds() == (old self).kinds().without(position)
+  claim @kinds() == (old self).kinds().without(position)
 
+  spec was = @kinds()
+  spec now = removed(was, position)
   kind = @get(position)
   if @size % width == 0 {
     @blocks.pop()
     @counts.pop()
   }
 
+  prove blocks_hold(@blocks, was) and counts_hold(@counts, was)
   @size -= 1
 
   first = position / width
   var carried = Kind.a
   if first + 1 < @blocks.size {
+    spec adjustment = Adjustment { blocks: @blocks, start: first + 1, kind, step: -1 }
+    prove every other: Kind {
+      counts_fit(adjustment.applied(@counts.of(other), other), now, other)
+    } by {
+      adjusted_for_removal(@counts.of(other), @blocks, was, position, other)
+    }
+
     @counts.adjust(@blocks, first + 1, kind, -1)
     carried = @blocks[first + 1].get(0)
+    spec unshifted = @blocks
     block.shift_down(edit @blocks[first + 1..])
+    prove every number in first + 1..@blocks.size { holds(@blocks[number], number, now) } by {
+      prove holds(unshifted[number], number, was)
+      prove @blocks[number].is_shifted_down(unshifted[number], padded(was, (number + 1) * width))
+      holds_after_removal(unshifted[number], @blocks[number], number, was, position)
+    }
+  } else {
+    proof counts_still_hold(@counts, was, now)
   }
 
+  prove carried == padded(was, (first + 1) * width) and counts_hold(@counts, now)
   _ = @blocks[first].remove(position % width, carried)
+  prove holds(@blocks[first], first, now)
+  prove blocks_hold(@blocks, now)
+  proof read_back(@blocks, now)
 }

@@ -28,3 +28,54 @@ proof fn ones_count_all_tags(block: Block, kind: Kind) {
   ones_count_tags(block, kind, width - 1)
   last_bit(block.matches(kind))
 }
+
+proof fn bit_of_byte(word: u64, start: Offset, bit: Offset) {
+  require start <= width - 8, bit < 8
+
+  spec byte = (word >> start) & 0xff
+  claim has_bit(word, start + bit) == has_bit(byte, bit) by bits
+  claim ones_below(word, start + bit) == ones_below(word, start) + ones_below(byte, bit) by bits
+}
+
+// Like `ones_below`, but `end` may be the end of the word.
+spec fn ones_up_to(word: u64, end: Int) -> Int {
+  if 0 <= end < width { ones_below(word, end) } else { word.count_ones() }
+}
+
+proof fn one_more_byte(word: u64, start: Offset) {
+  require start <= width - 8
+
+  spec through = ones_below(word, start) + ((word >> start) & 0xff).count_ones()
+  claim if start < width - 8 { ones_below(word, start + 8) == through } by bits
+  claim if start == width - 8 { word.count_ones() == through } by bits
+}
+
+// The lowest change is the end of the run, and the others are the changes after that.
+pub proof fn Block.lowest_change(self, offset: Offset) {
+  spec changes = @changes_after(offset)
+
+  require changes != 0
+
+  spec end = changes.trailing_zeros()
+  claim offset < end < width and (changes & (changes - 1)) == @changes_after(end) by bits
+  claim @get(end) != @get(offset) and every i in offset..end { @get(i) == @get(offset) }
+
+  lowest_bit(changes)
+  alike_without_changes(self, offset, end - 1)
+}
+
+proof fn lowest_bit(word: u64) {
+  require word != 0
+  claim has_bit(word, word.trailing_zeros()) by bits
+  claim every i in 0..64 {
+    if i < word.trailing_zeros() { not has_bit(word, i) }
+  } by bits
+}
+
+proof fn alike_without_changes(block: Block, first: Offset, last: Offset) {
+  require every i in first + 1..=last { block.get(i) == block.get(i - 1) }
+  decreases last
+  claim every i in first..=last { block.get(i) == block.get(first) }
+
+  if last > first { alike_without_changes(block, first, last - 1) }
+}

@@ -19,7 +19,7 @@ proof fn insert_moves_indexes(was: [Kind], position: Int, kind: Kind) {
   claim every i in 0..position {
     index_of(now, i) == index_of(was, i) and (was[i] != kind or index_of(was, i) < index)
   } by {
-    counts_grow(was, kind, i + 1, position)
+    tags.counts_grow(was, kind, i + 1, position)
   }
 
   claim every i in position..was.size {
@@ -57,8 +57,21 @@ proof fn run_has_neighboring_indexes(kinds: [Kind], start: Int, end: Int) {
   decreases end
   claim every i in start..end { index_of(kinds, i) == index_of(kinds, start) + i - start }
   claim index_of(kinds, start) + end - start <= kinds.count_of(kinds[start])
+  claim every kind: Kind {
+    kinds[..end].count_of(kind)
+      == kinds[..start].count_of(kind) + if kind == kinds[start] { end - start } else { 0 }
+  }
 
   if end > start + 1 { run_has_neighboring_indexes(kinds, start, end - 1) }
+}
+
+proof fn latest_is_last_counted(kinds: [Kind], latest: Int, position: Int) {
+  require 0 <= latest < position <= kinds.size
+  require every i in latest + 1..position { kinds[i] != kinds[latest] }
+  decreases position
+  claim index_of(kinds, latest) == kinds[..position].count_of(kinds[latest]) - 1
+
+  if position > latest + 1 { latest_is_last_counted(kinds, latest, position - 1) }
 }
 
 proof fn latest_has_last_index(kinds: [Kind], kind: Kind, position: Int) {
@@ -90,9 +103,4 @@ proof fn lane_is_filtered<A: Owned, B: Owned, C: Owned, D: Owned>(
     lane_is_filtered(lanes, kind, end - 1)
     prove identical(lanes.items()[..end], lanes.items()[..end - 1] + [lanes.items()[end - 1]])
   }
-}
-
-proof fn counts_grow(kinds: [Kind], kind: Kind, start: Int, end: Int) {
-  require 0 <= start <= end <= kinds.size
-  claim kinds[..start].count_of(kind) <= kinds[..end].count_of(kind)
 }
