@@ -213,7 +213,6 @@ pub fn Block.distance_back(self, previous: Block, kind: Kind, offset: Offset) ->
   }
 
   window = bits_before(@matches(kind), previous.matches(kind), offset)
-  prove every i in 0..width { has_bit(window, i) == (both[offset + i] == kind) }
   width - try highest_bit(window)
 }
 

@@ -68,12 +68,11 @@ internal inline fn Counts.last_at_most(self, kind: Kind, index: Size) -> (Size, 
   while candidates > 1 {
     spec end = first + candidates
 
-    invariant candidates >= 1 and end <= @sections.size
+    // The block is in one of the sections `first..end`.
     invariant @of(kind)[first * section_blocks] <= index
     invariant end == @sections.size or index < @of(kind)[end * section_blocks]
 
     half = candidates / 2
-    prove @of(kind)[(first + half) * section_blocks] <= @of(kind)[(end - half) * section_blocks]
 
     // Choosing a value takes no branch. `if … { first += half }` would take an unpredictable one.
     first = if @sections[first + half].before[Int(kind)] <= index { first + half } else { first }
@@ -91,7 +90,6 @@ internal inline fn Counts.last_with_any(self, kind: Kind, number: Size) -> Size?
     found < number and @of(kind)[found] < @of(kind)[found + 1] == @of(kind)[number]
   }
 
-  proof section_starts(self)
   in_section = @pages[number / slots][Int(kind)][number % slots]
   if in_section > 0 {
     return @last_in_section(kind, number / section_blocks, in_section - 1).0
@@ -110,12 +108,8 @@ inline fn Counts.last_in_section(self, kind: Kind, section: Size, limit: u16) ->
   claim is_last_at_most(@of(kind), index, result.0) and result.1 == index - @of(kind)[result.0]
 
   page = section * slots + last_slot_at_most(@sections[section].pages[Int(kind)], limit)
-  prove page < @pages.size
-  prove page + 1 == @pages.size or index < @of(kind)[(page + 1) * slots]
   row = @pages[page][Int(kind)]
   slot = last_slot_at_most(row, limit)
-  prove page * slots + slot < @size
-  prove @of(kind)[page * slots + slot] == @sections[section].before[Int(kind)] + row[slot]
   (page * slots + slot, Int(limit) - row[slot])
 }
 

@@ -92,9 +92,6 @@ pub inline fn Tags.latest_before(self, kind: Kind, position: Int) -> Int? {
 
   proof count_within(@blocks[found], found, @kinds(), kind, width)
   proof none_between(@kinds(), kind, (found + 1) * width, start)
-  prove every i in found * width..(found + 1) * width {
-    @kinds()[i] == @blocks[found].get(i - found * width)
-  }
 
   found * width + @blocks[found].last(kind)
 }
@@ -144,6 +141,8 @@ fn Tags.run_end(self, start: Int) -> Int {
   var offset = start % width
   for number in start / width..@blocks.size {
     invariant 0 <= offset < width and number * width + offset == max(start, number * width)
+
+    // The run goes on at least to this block.
     invariant every i in start..number * width { padded(@kinds(), i) == kind }
 
     prove every i in number * width..(number + 1) * width {
@@ -153,7 +152,6 @@ fn Tags.run_end(self, start: Int) -> Int {
     // A difference among the spare tags is at the size exactly, since they're all alike.
     if @blocks[number].next_other(kind, offset) is some(end) {
       prove every i in start..number * width + end { padded(@kinds(), i) == kind }
-      prove padded(@kinds(), number * width + end) != kind
       return number * width + end
     }
 
@@ -216,7 +214,6 @@ fn add_block(edit blocks: List<Block>, edit counts: Counts) {
 
   spec kinds = kinds_in(blocks, blocks.size * width)
   last = blocks[blocks.size - 1]
-  prove blocks_hold(blocks, kinds)
   prove every kind: Kind {
     counts.of(kind)[blocks.size - 1] + last.count(kind) == kinds.count_of(kind)
   } by {
@@ -258,8 +255,6 @@ pub fn Tags.remove(edit self, position: Int) {
     block.shift_down(edit @blocks[first + 1..])
     prove every number in first + 1..@blocks.size { holds(@blocks[number], number, now) } by {
       prove holds(unshifted[number], number, was)
-      prove @blocks[number].is_shifted_down(unshifted[number], padded(was, (number + 1) * width))
-      holds_after_removal(unshifted[number], @blocks[number], number, was, position)
     }
   } else {
     proof counts_still_hold(@counts, was, now)

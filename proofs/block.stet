@@ -60,16 +60,7 @@ pub proof fn Block.lowest_change(self, offset: Offset) {
   claim offset < end < width and (changes & (changes - 1)) == @changes_after(end) by bits
   claim @get(end) != @get(offset) and every i in offset..end { @get(i) == @get(offset) }
 
-  lowest_bit(changes)
   alike_without_changes(self, offset, end - 1)
-}
-
-proof fn lowest_bit(word: u64) {
-  require word != 0
-  claim has_bit(word, word.trailing_zeros()) by bits
-  claim every i in 0..64 {
-    if i < word.trailing_zeros() { not has_bit(word, i) }
-  } by bits
 }
 
 proof fn alike_without_changes(block: Block, first: Offset, last: Offset) {

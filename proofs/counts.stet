@@ -164,9 +164,6 @@ proof fn adjusted_counts_fit(counts: Counts, adjustment: Adjustment) {
     }
   } by {
     prove counts.of(Kind.all[kind])[number * section_blocks] == counts.sections[number].before[kind]
-    prove 0
-      <= adjustment.applied(counts.of(Kind.all[kind]), Kind.all[kind])[number * section_blocks]
-      <= counts.size * width
   }
 }
 
@@ -181,15 +178,6 @@ proof fn adjusted_count_fits(
   claim 0
     <= counts.pages[page][Int(kind)][slot] + adjustment.change_in_section(Int(kind), page, slot)
     <= unused
-
-  spec number = page * slots + slot
-  spec start = page / slots * section_blocks
-  spec adjusted = adjustment.applied(counts.of(kind), kind)
-  if number < counts.size {
-    section_starts(counts)
-    prove 0 <= adjusted[number] - adjusted[start] <= (number - start) * width
-    prove counts.of(kind)[number] - counts.of(kind)[start] == counts.pages[page][Int(kind)][slot]
-  }
 }
 
 proof fn adjusted_tables_hold(

@@ -99,8 +99,5 @@ proof fn lane_is_filtered<A: Owned, B: Owned, C: Owned, D: Owned>(
   claim filtered.size == lanes.kinds()[..end].count_of(kind) <= lanes.kinds().count_of(kind)
   claim every index in 0..filtered.size { identical(filtered[index], lanes.lane_item(kind, index)) }
 
-  if end > 0 {
-    lane_is_filtered(lanes, kind, end - 1)
-    prove identical(lanes.items()[..end], lanes.items()[..end - 1] + [lanes.items()[end - 1]])
-  }
+  if end > 0 { lane_is_filtered(lanes, kind, end - 1) }
 }

@@ -63,8 +63,6 @@ spec fn removed(kinds: [Kind], position: Int) -> [Kind] {
 proof fn read_back(blocks: [Block], kinds: [Kind]) {
   require blocks_hold(blocks, kinds), kinds.size <= min(blocks.size * width, 1 << 56)
   claim kinds_in(blocks, kinds.size) == kinds
-
-  prove every i in 0..kinds.size { tag_in(blocks, i) == kinds[i] }
 }
 
 proof fn count_within(block: Block, number: Int, kinds: [Kind], kind: Kind, offset: Int) {
@@ -72,8 +70,6 @@ proof fn count_within(block: Block, number: Int, kinds: [Kind], kind: Kind, offs
   require 0 <= offset <= width, number * width + offset <= kinds.size
   claim kinds[..number * width].count_of(kind) + block.kinds()[..offset].count_of(kind)
     == kinds[..number * width + offset].count_of(kind)
-
-  prove block.kinds()[..offset] == kinds[number * width..number * width + offset]
 }
 
 // A tag that a block finds isn't a spare one, so long as the sequence has enough of its kind.
@@ -90,9 +86,6 @@ proof fn found_within(block: Block, number: Int, kinds: [Kind], kind: Kind, offs
 
   if number * width + offset >= kinds.size {
     count_within(block, number, kinds, kind, kinds.size - number * width)
-    counts_grow(block.kinds(), kind, kinds.size - number * width, offset)
-  } else {
-    count_within(block, number, kinds, kind, offset)
   }
 }
 
@@ -107,8 +100,6 @@ proof fn counts_rise(counts: [Int], kinds: [Kind], kind: Kind) {
 
   prove every i in 0..counts.size {
     every j in i..counts.size { 0 <= counts[j] - counts[i] <= (j - i) * width }
-  } by {
-    counts_grow(kinds, kind, i * width, j * width)
   }
 }
 
@@ -200,8 +191,6 @@ proof fn adjusted_for_removal(
     if number * width > position {
       prove blocks[number].get(0) == was[number * width]
       counts_after_removal(was, position, number * width)
-    } else {
-      prove now[..number * width] == was[..number * width]
     }
   }
 
@@ -215,22 +204,8 @@ proof fn counts_still_hold(counts: Counts, was: [Kind], now: [Kind]) {
   require counts_hold(counts, was), end <= min(was.size, now.size), was[..end] == now[..end]
 
   claim counts_hold(counts, now)
-
-  prove every number in 0..counts.size { was[..number * width] == now[..number * width] }
 }
 
 spec fn counts_fit(counts: [Int], kinds: [Kind], kind: Kind) -> Bool {
   are_counts(counts, kinds, kind) and rises_by_blocks(counts)
-}
-
-proof fn holds_after_removal(
-  block: Block,
-  shifted: Block,
-  number: Int,
-  was: [Kind],
-  position: Int,
-) {
-  require 0 <= position < min(was.size, number * width), holds(block, number, was)
-  require shifted.is_shifted_down(block, padded(was, (number + 1) * width))
-  claim holds(shifted, number, removed(was, position))
 }
