@@ -15,6 +15,9 @@ const section_blocks = slots * slots
 
 type Slot = Int where 0 <= it < slots
 
+// No list has more than 2^48 blocks. Unlike a Size, this leaves room to add to it without a guard.
+type Count = Int where 0 <= it <= (1 << 48) * width
+
 // Indexed by kind, and then by slot.
 type Table = [[u16; slots]; 4]
 
@@ -22,10 +25,11 @@ type Table = [[u16; slots]; 4]
 const unused: u16 = 0xffff
 
 // `before` is indexed by kind, and `pages` repeats the first count in each of the section's pages.
-data Section { before: [Size; 4], pages: Table }
+data Section { before: [Count; 4], pages: Table }
 
-// `size` is the number of blocks.
+// `size` is the number of blocks. The `where` takes the guards off each read.
 pub type Counts { pages: List<Table>, sections: List<Section>, pub readonly size: Size }
+  where size <= pages.size * slots and pages.size <= sections.size * slots
   claim is_laid_out(@pages, @sections, @size)
   claim every kind in 0..4 {
     rises_by_blocks(stored_counts(@pages, @sections, @size, kind))
@@ -50,7 +54,7 @@ pub fn Counts.new() -> Counts {
 
 // Counts the tags of this kind before a block.
 internal fn Counts.before(self, kind: Kind, number: Size) -> Int {
-  proved require number < @size
+  require number < @size
   claim result == @of(kind)[number]
 
   @sections[number / section_blocks].before[Int(kind)]
@@ -84,7 +88,7 @@ internal inline fn Counts.last_at_most(self, kind: Kind, index: Size) -> (Size, 
 
 // Finds the last block before this one that has any tag of this kind.
 internal inline fn Counts.last_with_any(self, kind: Kind, number: Size) -> Size? {
-  proved require number < @size
+  require number < @size
   claim (result is none) == (@of(kind)[number] == 0)
   claim if result is some(found) {
     found < number and @of(kind)[found] < @of(kind)[found + 1] == @of(kind)[number]
@@ -160,7 +164,7 @@ internal fn Counts.push(edit self, last: Block) {
   }
 }
 
-fn Counts.counts_after(self, last: Block) -> [Size; 4] {
+fn Counts.counts_after(self, last: Block) -> [Count; 4] {
   proved require @size <= 1 << 48
   claim every kind: Kind { result[Int(kind)] == @of(kind)[@size - 1] + last.count(kind) }
 
@@ -172,7 +176,7 @@ fn Counts.counts_after(self, last: Block) -> [Size; 4] {
   ]
 }
 
-fn counts_since(start: [Size; 4], end: [Size; 4]) -> [u16; 4] {
+fn counts_since(start: [Count; 4], end: [Count; 4]) -> [u16; 4] {
   proved require every kind in 0..4 { 0 <= end[kind] - start[kind] < unused }
   claim every kind in 0..4 { result[kind] == end[kind] - start[kind] }
 
