@@ -1,5 +1,5 @@
 # mixed
-One ordered sequence of two, three or four kinds of item, such as a drawing list or an event record. Each kind is stored in its own dense list, its *lane*, so a pass over one kind never touches the others. A counted sequence of tags keeps the overall order, in six bits an item.
+One ordered sequence of two, three or four kinds of item, such as a drawing list or an event record. Each kind is stored in its own dense list, its *lane*, so a pass over one kind never touches the others. A counted sequence of tags keeps the overall order, in about three bits an item.
 
 Add the package to your project with `stet add PATH/TO/THIS/FOLDER local/mixed`, and then:
 
@@ -42,19 +42,21 @@ The lanes are `:a` to `:d`, in the order of the type's arguments, and an item is
 | `replace_a(items)` | Swaps in a new lane and returns the old one. It fails with `WrongLength` unless the lengths match. | Constant |
 | `batches()` | Walks the sequence as slices of one kind, each as long as it can be. | Constant for each batch, plus a step for every 64 items |
 
-Each call with `_a` in its name has a `_b`, a `_c` and a `_d` too. `insert`, `count_before` and the `latest` calls require a position from 0 to the size, and `remove` one below the size. Like a List, they panic on any other. Two sequences are `==` if they have equal items in the same order.
+Each call with `_a` in its name has a `_b`, a `_c` and a `_d` too. `insert`, `count_before` and the `latest` calls require a position from 0 to the size, and `remove` one below the size. Like a List, they panic on any other. Two sequences are `==` if they have equal items in the same order, and a sequence can be a key if its items can.
 
 ## Speed
 bench/main.stet times the package beside a plain list of variants. Build it with `stet build bench/main.stet -o tmp/bench`, and run `tmp/bench 1000000`. With a million items of 4 to 32 bytes in random order, one run gave:
 
 | | Lanes | Plain list |
 |-|-:|-:|
-| Add up one lane | 0.14 ms | 9 ms |
-| Insert and remove in the middle | 0.15 ms | 4 ms |
-| Find the latest item of a rare kind | 75 ns | 52,000 ns |
-| Position to index, and index to position | 12 ns and 69 ns | Needs a scan |
-| Read at a random position | 27 ns | 12 ns |
-| Count the batches, when most have one item | 13 ms | 8 ms |
+| Add up one lane | 0.04 ms | 4 ms |
+| Insert and remove in the middle | 0.05 ms | 1.5 ms |
+| Find the latest item of a rare kind | 14 ns | 13,000 ns |
+| Position to index, and index to position | 10 ns and 28 ns | Needs a scan |
+| Read at a random position | 20 ns | 12 ns |
+| Count the batches, when most have one item | 5.6 ms | 1.9 ms |
+
+bench/drawing/main.stet times a whole job: a drawing list that's edited, searched and walked in each frame. Build it the same way, and give it `1000000 100 100000`. On the same machine those 100 frames take about 1.9 s and 22.5 MB. Nearly half of that time goes on moving a lane's later items for an insert or a removal, which is the price of lending each lane as one slice. The tags take 0.4 MB of the memory, and about 600 bytes in even the shortest sequence.
 
 ## What's proved
 - After any pushes, inserts and removals, `get`, `to_list` and `remove` give the items that a plain list of variants would.
@@ -64,4 +66,4 @@ bench/main.stet times the package beside a plain list of variants. Build it with
 - Batches start at position 0, and each starts where the last one ended, until the sequence ends. Each has exactly the items at its positions, isn't empty, and is followed by the end or by another kind.
 - A replacement lane is accepted exactly when its length matches the tags. It changes only that lane, and a refused one changes nothing.
 
-The proofs go down to the bit operations on the tags. They're about calls that return, and those of the generic code are checked for lanes of Int. Other element types, edits made through `lane_a()` or `latest_a_before`, `==` and the contents of `WrongLength` are only tested. Generated tests also compare the calls with a plain list. Positions and lane indexes are also checked at run time. The times above aren't proved.
+The proofs go down to the bit operations on the tags. They're about calls that return, and those of the generic code are checked for lanes of Int. Other element types, edits made through `lane_a()` or `latest_a_before`, `==`, use as a key and the contents of `WrongLength` are only tested. Generated tests also compare the calls with a plain list, and test/importer.sh checks a released build's answers on a million items. Positions and lane indexes are also checked at run time. The times above aren't proved.

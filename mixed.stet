@@ -49,7 +49,9 @@ WrongLength is Shown {
   }
 }
 
-// The nth tag of a kind stands for the nth item of that kind's lane.
+// The nth tag of a kind stands for the nth item of that kind's lane. A lane can't keep a gap or
+// spare room at its front to make edits cheaper: it's lent as one slice, and there are no spare
+// items to fill the room with.
 pub type Lanes<A: Owned, B: Owned, C: Owned = Unused, D: Owned = Unused> {
   tags: Tags,
   a: List<A>,

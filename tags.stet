@@ -13,8 +13,8 @@ import ./block { Block, Kind, width }
 import ./counts { Adjustment, Counts, rises_by_blocks }
 
 // The last block always has room, so every position up to and including `size` has a block. Its
-// spare tags are all `:a`, so equal sequences have equal fields. The `where` takes the guards off
-// each read, which the claim can't do in an importer's build.
+// spare tags are all `:a`, so equal sequences have equal fields, as a key must. The `where` takes
+// the guards off each read, which the claim can't do in an importer's build.
 pub type Tags { blocks: List<Block>, counts: Counts, pub readonly size: Size }
   where size < blocks.size * width and size < counts.size * width
   claim all_hold(@blocks, @counts, kinds_in(@blocks, @size))
