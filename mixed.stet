@@ -352,6 +352,9 @@ pub Batches<A: Owned, B: Owned, C: Owned, D: Owned> is Iterator {
       batch.start == old @position and batch.end == @position and @lanes.is_batch(batch)
     }
 
+    // So a walk that has ended stays ended.
+    claim if result is none { identical(self, old self) }
+
     start = @position
     if start >= @lanes.tags.size { return none }
     end = @lanes.tags.next_run_end(start, edit @known_ends)

@@ -1,4 +1,5 @@
-// Laws that can't be stated on the methods themselves, because those lend a place.
+// Laws that can't be stated on the methods themselves, because those lend a place, or because they
+// take several calls. A law that has to edit something is an ordinary function that nothing runs.
 part of mixed
 
 pub proof fn lanes_keep_the_order<A: Owned, B: Owned, C: Owned, D: Owned>(
@@ -54,4 +55,31 @@ pub spec fn Lanes.is_latest(self, kind: Kind, position: Int, found: Item<A, B, C
     some(latest) => found is some(item) and identical(item, @items()[latest])
     none => found is none
   }
+}
+
+// Walks to the end, as a caller would, and then asks for `extra` more batches.
+internal fn walk_gives_each_item_once<A: Owned, B: Owned, C: Owned, D: Owned>(
+  lanes: Lanes<A, B, C, D>,
+  extra: Size,
+) -> ProofOnly<Bool> {
+  claim result
+  claim terminates
+
+  var batches = lanes.batches()
+  spec var walked: [Item<A, B, C, D>] = []
+  while batches.next() is some(batch) {
+    decreases lanes.size() - batches.position
+    invariant identical(batches.lanes, lanes)
+    invariant identical(walked, lanes.items()[..batches.position])
+
+    spec walked = walked + batch.listed()
+  }
+
+  for _ in 0..extra {
+    invariant identical(batches.lanes, lanes) and batches.position == lanes.size()
+
+    if batches.next() is not none { return proof_only(false) }
+  }
+
+  proof_only(identical(walked, lanes.items()))
 }

@@ -40,3 +40,10 @@ test "a batch runs across blocks of tags, and stops at the end of the sequence" 
   lanes = Sample.of(items)
   expect lanes.batches().map(batch => items_of(batch)) == [items]
 }
+
+test "a walk that has ended stays ended" (steps: Steps) {
+  (lanes, _) = run(steps)
+  var batches = lanes.batches()
+  while batches.next() is not none {}
+  for _ in 0..3 { expect batches.next() is none }
+}
