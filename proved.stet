@@ -57,6 +57,60 @@ pub spec fn Lanes.is_latest(self, kind: Kind, position: Int, found: Item<A, B, C
   }
 }
 
+// Writes through a lent lane. Any other edit of the slice, such as a sort, is a series of these.
+internal fn lane_edit_changes_one_item<A: Owned, B: Owned, C: Owned, D: Owned>(
+  edit lanes: Lanes<A, B, C, D>,
+  index: Size,
+  take item: Item<A, B, C, D>,
+) {
+  require index < lanes.count(item.kind())
+  spec was = (old lanes).items()
+  spec kind = (old item).kind()
+  claim lanes.items().size == was.size
+  claim every position in 0..was.size {
+    identical(
+      lanes.items()[position],
+      if (old lanes).is_located(Location { position, kind, index }) {
+        old item
+      } else {
+        was[position]
+      },
+    )
+  }
+
+  match take item {
+    :a(value) => lanes.lane_a()[index] = value
+    :b(value) => lanes.lane_b()[index] = value
+    :c(value) => lanes.lane_c()[index] = value
+    :d(value) => lanes.lane_d()[index] = value
+  }
+}
+
+// Writes over the latest item of the new item's kind, if there is one.
+internal fn latest_edit_changes_one_item<A: Owned, B: Owned, C: Owned, D: Owned>(
+  edit lanes: Lanes<A, B, C, D>,
+  position: Int,
+  take item: Item<A, B, C, D>,
+) {
+  require 0 <= position <= lanes.size()
+  spec was = (old lanes).items()
+  spec kind = (old item).kind()
+  spec nearest = (old lanes).kinds()[..position].find_last_where(tag => tag == kind)
+  claim lanes.items().size == was.size
+  claim every other in 0..was.size {
+    identical(lanes.items()[other], if other == nearest { old item } else { was[other] })
+  }
+
+  proof latest_has_last_index(lanes.kinds(), kind, position)
+  proof indexes_differ(lanes.kinds())
+  match take item {
+    :a(value) => if edit lanes.latest_a_before(position) is some(latest) { latest = value }
+    :b(value) => if edit lanes.latest_b_before(position) is some(latest) { latest = value }
+    :c(value) => if edit lanes.latest_c_before(position) is some(latest) { latest = value }
+    :d(value) => if edit lanes.latest_d_before(position) is some(latest) { latest = value }
+  }
+}
+
 // Walks to the end, as a caller would, and then asks for `extra` more batches.
 internal fn walk_gives_each_item_once<A: Owned, B: Owned, C: Owned, D: Owned>(
   lanes: Lanes<A, B, C, D>,

@@ -5,6 +5,17 @@ proof fn index_is_in_lane(kinds: [Kind], position: Int) {
   claim index_of(kinds, position) < kinds.count_of(kinds[position])
 }
 
+// No two positions share a lane's item.
+proof fn indexes_differ(kinds: [Kind]) {
+  claim every i in 0..kinds.size {
+    every j in i + 1..kinds.size {
+      if kinds[i] == kinds[j] { index_of(kinds, i) < index_of(kinds, j) }
+    }
+  } by {
+    tags.counts_grow(kinds, kinds[i], i + 1, j)
+  }
+}
+
 // An insert raises the index of each later item of its own kind, and no others.
 proof fn insert_moves_indexes(was: [Kind], position: Int, kind: Kind) {
   require 0 <= position <= was.size

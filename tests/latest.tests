@@ -1,5 +1,5 @@
 import mixed { Kind, Lanes, Location }
-import ./model { Sample, SampleItem, Steps, is_of, run }
+import ./model { Sample, SampleItem, Steps, is_of, item_of, run }
 
 fn latest_item(lanes: Sample, kind: Kind, position: Int) -> SampleItem? {
   match kind {
@@ -8,6 +8,30 @@ fn latest_item(lanes: Sample, kind: Kind, position: Int) -> SampleItem? {
     :c => :c(try lanes.latest_c_before(position))
     :d => :d(try lanes.latest_d_before(position))
   }
+}
+
+// Returns whether there was an item to write over.
+fn overwrite_latest(edit lanes: Sample, position: Int, take item: SampleItem) -> Bool {
+  match take item {
+    :a(value) => {
+      edit latest = lanes.latest_a_before(position) else return false
+      latest = value
+    }
+    :b(value) => {
+      edit latest = lanes.latest_b_before(position) else return false
+      latest = value
+    }
+    :c(value) => {
+      edit latest = lanes.latest_c_before(position) else return false
+      latest = value
+    }
+    :d(value) => {
+      edit latest = lanes.latest_d_before(position) else return false
+      latest = value
+    }
+  }
+
+  true
 }
 
 test "the latest item is the last that a scan would have passed" (steps: Steps) {
@@ -43,4 +67,18 @@ test "the latest item can be changed in place" {
   var lanes = Lanes<Text, Int>.of([:a("red"), :b(1)])
   if edit lanes.latest_a_before(2) is some(color) { color = "green" }
   expect lanes.to_list() == [:a("green"), :b(1)]
+}
+
+test "an edit of the latest item changes that item alone" (steps: Steps, places: [u16; 3]) {
+  (start, items) = run(steps)
+  var lanes = copy start, model = copy items, serial = 0
+  for position in [0, model.size] + places.map(place => Int(place) % (model.size + 1)) {
+    for kind in Kind.all {
+      serial -= 1
+      nearest = model[..position].find_last_where(item => is_of(item, kind))
+      if nearest is some(found) { model[found] = item_of(kind, serial) }
+      expect overwrite_latest(edit lanes, position, item_of(kind, serial)) == (nearest is not none)
+      expect lanes.to_list() == model
+    }
+  }
 }

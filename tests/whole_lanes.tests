@@ -63,6 +63,44 @@ test "edits to a lane show in the sequence" {
   expect lanes.to_list() == [:a(1), :b("xy"), :c(30), :a(2), :d([4])]
 }
 
+test "an edit through a lane changes that item alone" (steps: Steps, places: [u16; 8]) {
+  (start, items) = run(steps)
+  if items.is_empty() { return }
+  var lanes = copy start, model = copy items
+  for round, place in places {
+    position = Int(place) % model.size
+    kind = model[position].kind()
+    index = model[..position].count(item => is_of(item, kind))
+    model[position] = item_of(kind, -1 - round)
+    match copy model[position] {
+      :a(value) => lanes.lane_a()[index] = value
+      :b(value) => lanes.lane_b()[index] = value
+      :c(value) => lanes.lane_c()[index] = value
+      :d(value) => lanes.lane_d()[index] = value
+    }
+
+    expect lanes.to_list() == model
+  }
+}
+
+test "reversing a lane moves its items among its own positions" (steps: Steps, kind: Kind) {
+  (start, model) = run(steps)
+  var lanes = copy start, unplaced = model.filter(item => is_of(item, kind))
+  match kind {
+    :a => lanes.lane_a().reverse()
+    :b => lanes.lane_b().reverse()
+    :c => lanes.lane_c().reverse()
+    :d => lanes.lane_d().reverse()
+  }
+
+  var expected = copy model
+  for edit item in expected {
+    if is_of(item, kind) { item = try unplaced.pop() }
+  }
+
+  expect lanes.to_list() == expected
+}
+
 test "a refusal gives both lengths" {
   refusal = WrongLength { kind: :b, expected: 2, given: 3 }
   expect "{refusal}" == "lane b has length 2, but its replacement has length 3"
