@@ -268,6 +268,7 @@ pub fn Lanes.replace_a(edit self, take items: List<A>) -> ignorable List<A> fail
   claim fails == (old items.size != (old self).kinds().count_of(:a))
   claim identical(self, if fails { old self } else { Lanes { ..old self, a: old items } })
   claim if succeeds { identical(result, old @a) }
+  claim if fails WrongLength(refusal) { refusal == @refusal(:a, old items.size) }
 
   replace_lane(edit @a, :a, items)
 }
@@ -276,6 +277,7 @@ pub fn Lanes.replace_b(edit self, take items: List<B>) -> ignorable List<B> fail
   claim fails == (old items.size != (old self).kinds().count_of(:b))
   claim identical(self, if fails { old self } else { Lanes { ..old self, b: old items } })
   claim if succeeds { identical(result, old @b) }
+  claim if fails WrongLength(refusal) { refusal == @refusal(:b, old items.size) }
 
   replace_lane(edit @b, :b, items)
 }
@@ -284,6 +286,7 @@ pub fn Lanes.replace_c(edit self, take items: List<C>) -> ignorable List<C> fail
   claim fails == (old items.size != (old self).kinds().count_of(:c))
   claim identical(self, if fails { old self } else { Lanes { ..old self, c: old items } })
   claim if succeeds { identical(result, old @c) }
+  claim if fails WrongLength(refusal) { refusal == @refusal(:c, old items.size) }
 
   replace_lane(edit @c, :c, items)
 }
@@ -292,6 +295,7 @@ pub fn Lanes.replace_d(edit self, take items: List<D>) -> ignorable List<D> fail
   claim fails == (old items.size != (old self).kinds().count_of(:d))
   claim identical(self, if fails { old self } else { Lanes { ..old self, d: old items } })
   claim if succeeds { identical(result, old @d) }
+  claim if fails WrongLength(refusal) { refusal == @refusal(:d, old items.size) }
 
   replace_lane(edit @d, :d, items)
 }
@@ -410,6 +414,11 @@ spec fn index_of(kinds: [Kind], position: Int) -> Int {
 
 pub spec fn Lanes.items_of(self, kind: Kind) -> [Item<A, B, C, D>] {
   @items().filter(item => item.kind() == kind)
+}
+
+// What a replacement lane is refused with, if it has the wrong length.
+pub spec fn Lanes.refusal(self, kind: Kind, given: Size) -> WrongLength {
+  WrongLength { kind, expected: @kinds().count_of(kind), given }
 }
 
 // Whether a location's position and its lane index name the same item.
