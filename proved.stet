@@ -57,6 +57,39 @@ pub spec fn Lanes.is_latest(self, kind: Kind, position: Int, found: Item<A, B, C
   }
 }
 
+// `==` compares the fields, so this needs equal lists of items to be stored alike, whatever edits
+// made them. A Map or a Set finds its keys by the same fields.
+pub proof fn equal_by_items<A: Owned + Equal, B: Owned + Equal, C: Owned + Equal, D: Owned + Equal>(
+  one: Lanes<A, B, C, D>,
+  other: Lanes<A, B, C, D>,
+) {
+  claim (one == other) == (one.items() == other.items())
+
+  if one.items() == other.items() {
+    prove one.kinds() == other.kinds()
+    one.tags.stored_one_way(other.tags)
+    lane_follows_items(one, other, :a)
+    lane_follows_items(one, other, :b)
+    lane_follows_items(one, other, :c)
+    lane_follows_items(one, other, :d)
+    prove every i in 0..one.a.size { one.a[i] == other.a[i] } by {
+      prove one.lane_item(:a, i) == other.lane_item(:a, i)
+    }
+
+    prove every i in 0..one.b.size { one.b[i] == other.b[i] } by {
+      prove one.lane_item(:b, i) == other.lane_item(:b, i)
+    }
+
+    prove every i in 0..one.c.size { one.c[i] == other.c[i] } by {
+      prove one.lane_item(:c, i) == other.lane_item(:c, i)
+    }
+
+    prove every i in 0..one.d.size { one.d[i] == other.d[i] } by {
+      prove one.lane_item(:d, i) == other.lane_item(:d, i)
+    }
+  }
+}
+
 // Writes through a lent lane. Any other edit of the slice, such as a sort, is a series of these.
 internal fn lane_edit_changes_one_item<A: Owned, B: Owned, C: Owned, D: Owned>(
   edit lanes: Lanes<A, B, C, D>,

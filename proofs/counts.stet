@@ -199,3 +199,41 @@ proof fn adjusted_tables_hold(
     }
   }
 }
+
+pub proof fn Counts.stored_one_way(self, other: Counts) {
+  require every kind: Kind { @of(kind) == other.of(kind) }
+  claim self == other
+
+  prove @of(:a).size == other.of(:a).size
+  prove every kind in 0..4 {
+    every number in 0..@size {
+      stored_count(@pages, @sections, kind, number)
+        == stored_count(other.pages, other.sections, kind, number)
+    }
+  } by {
+    prove @of(Kind.all[kind])[number] == other.of(Kind.all[kind])[number]
+  }
+
+  prove every number in 0..@sections.size {
+    every kind in 0..4 {
+      @sections[number].before[kind] == other.sections[number].before[kind]
+    }
+  } by {
+    prove stored_count(@pages, @sections, kind, number * section_blocks)
+      == stored_count(other.pages, other.sections, kind, number * section_blocks)
+  }
+
+  prove every page in 0..@pages.size {
+    every kind in 0..4 {
+      every slot in 0..slots { @pages[page][kind][slot] == other.pages[page][kind][slot] }
+    }
+  } by {
+    if page * slots + slot < @size {
+      prove stored_count(@pages, @sections, kind, page * slots + slot)
+        == stored_count(other.pages, other.sections, kind, page * slots + slot)
+    }
+  }
+
+  prove @pages == other.pages
+  prove every number in 0..@sections.size { @sections[number] == other.sections[number] }
+}

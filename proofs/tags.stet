@@ -209,3 +209,17 @@ proof fn counts_still_hold(counts: Counts, was: [Kind], now: [Kind]) {
 spec fn counts_fit(counts: [Int], kinds: [Kind], kind: Kind) -> Bool {
   are_counts(counts, kinds, kind) and rises_by_blocks(counts)
 }
+
+// The tags decide every field, so no trace is left of the edits that made them.
+pub proof fn Tags.stored_one_way(self, other: Tags) {
+  require @kinds() == other.kinds()
+  claim self == other
+
+  prove every number in 0..@blocks.size { @blocks[number] == other.blocks[number] } by {
+    @blocks[number].stored_one_way(other.blocks[number])
+  }
+
+  prove every kind: Kind { @counts.of(kind) == other.counts.of(kind) }
+
+  @counts.stored_one_way(other.counts)
+}

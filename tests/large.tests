@@ -137,9 +137,3 @@ test "a sequence of some thousands matches a plain list" (
 ) {
   compare_after_edits(seed, pattern, max(0, thousands * 1024 + slack), 13)
 }
-
-test "a sequence can be a key, however it was made" {
-  var edited = Lanes<Int, Text>.of([:b("x"), :b("y"), :a(1)])
-  edited.remove(1)
-  expect Set.of([Lanes<Int, Text>.of([:b("x"), :a(1)])]).has(edited)
-}

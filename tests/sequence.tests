@@ -21,15 +21,6 @@ test "reading by position matches a plain list" (steps: Steps) {
   }
 }
 
-test "sequences with the same items are equal, however they were made" (steps: Steps) {
-  (lanes, model) = run(steps)
-  expect lanes == Sample.of(model)
-}
-
-test "the same lanes in another order aren't equal" {
-  expect Lanes<Int, Int>.of([:a(1), :b(2)]) != Lanes<Int, Int>.of([:b(2), :a(1)])
-}
-
 test "two lanes are enough" {
   var lanes = Lanes<Int, Text>.of([:a(1), :a(2)])
   lanes.insert(1, :b("and"))
