@@ -63,9 +63,9 @@ pub proof fn equal_by_items<A: Owned + Equal, B: Owned + Equal, C: Owned + Equal
   one: Lanes<A, B, C, D>,
   other: Lanes<A, B, C, D>,
 ) {
-  claim (one == other) == (one.items() == other.items())
+  claim (one == other) == are_equal(one.items(), other.items())
 
-  if one.items() == other.items() {
+  if are_equal(one.items(), other.items()) {
     prove one.kinds() == other.kinds()
     one.tags.stored_one_way(other.tags)
     lane_follows_items(one, other, :a)
@@ -88,6 +88,11 @@ pub proof fn equal_by_items<A: Owned + Equal, B: Owned + Equal, C: Owned + Equal
       prove one.lane_item(:d, i) == other.lane_item(:d, i)
     }
   }
+}
+
+// What `==` on two lists means. A proof's lists may be too long for the real one.
+pub spec fn are_equal<T: Equal>(one: [T], other: [T]) -> Bool {
+  one.size == other.size and every i in 0..one.size { one[i] == other[i] }
 }
 
 // Writes through a lent lane. Any other edit of the slice, such as a sort, is a series of these.

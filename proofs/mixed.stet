@@ -119,7 +119,7 @@ proof fn lane_follows_items<A: Owned + Equal, B: Owned + Equal, C: Owned + Equal
   other: Lanes<A, B, C, D>,
   kind: Kind,
 ) {
-  require one.kinds() == other.kinds(), one.items() == other.items()
+  require one.kinds() == other.kinds(), are_equal(one.items(), other.items())
   claim every index in 0..one.kinds().count_of(kind) {
     one.lane_item(kind, index) == other.lane_item(kind, index)
   } by {
