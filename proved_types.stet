@@ -1,6 +1,6 @@
 // A generic function is proved for the types that something calls it with, so this calls each one
 // with several. Nothing runs it, and the package's users can't import it.
-import ./mixed { Item, Lanes }
+import ./mixed { Item, Kind, Lanes }
 
 pub data Rectangle { x: i32, label: Text? }
 pub unique type Ticket { number: Int }
@@ -8,26 +8,32 @@ pub unique type Ticket { number: Int }
 pub fn prove_for_numbers(
   edit lanes: Lanes<Int, Int, Int, Int>,
   take items: List<Item<Int, Int, Int, Int>>,
+  kind: Kind,
+  number: Int,
 ) {
   compare_and_copy(lanes, items)
-  call_the_rest(edit lanes, items)
+  call_the_rest(edit lanes, items, kind, number)
 }
 
 // These own memory, or have an `==` that doesn't mean "identical", as a float and a Map do.
 pub fn prove_for_varied_items(
   edit lanes: Lanes<Text, F64, Rectangle, Map<Text, Int>>,
   take items: List<Item<Text, F64, Rectangle, Map<Text, Int>>>,
+  kind: Kind,
+  number: Int,
 ) {
   compare_and_copy(lanes, items)
-  call_the_rest(edit lanes, items)
+  call_the_rest(edit lanes, items, kind, number)
 }
 
 // The last two lanes are unused.
 pub fn prove_for_uncopyable_items(
   edit lanes: Lanes<Ticket, List<Ticket>>,
   take items: List<Item<Ticket, List<Ticket>>>,
+  kind: Kind,
+  number: Int,
 ) {
-  call_the_rest(edit lanes, items)
+  call_the_rest(edit lanes, items, kind, number)
 }
 
 fn compare_and_copy<A: Owned + Equal + Copy, B: Owned + Equal + Copy, C: Owned + Equal + Copy, D: Owned + Equal + Copy>(
@@ -39,28 +45,39 @@ fn compare_and_copy<A: Owned + Equal + Copy, B: Owned + Equal + Copy, C: Owned +
   _ = lanes.to_list()
 }
 
-// A call or a law that's added to the package needs a line here.
+// A call or a law that's added to the package needs a line here. Keep the arguments general, since
+// an inline function's guards are proved for just the ones that it's given.
 fn call_the_rest<A: Owned, B: Owned, C: Owned, D: Owned>(
   edit lanes: Lanes<A, B, C, D>,
   take items: List<Item<A, B, C, D>>,
+  kind: Kind,
+  number: Int,
 ) {
   proof mixed.lanes_keep_the_order(lanes)
-  proof mixed.latest_is_the_nearest(lanes, 0)
-  _ = mixed.walk_gives_each_item_once(lanes, 0)
-
+  _ = mixed.walk_gives_each_item_once(lanes, items.size)
   _ = lanes.is_empty()
-  _ = lanes.get(0)
-  _ = lanes.locate(0)
-  _ = lanes.position_of(:a, 0)
-  _ = lanes.count_before(:a, 0)
-  _ = lanes.latest_before(:a, 0)
+  _ = lanes.get(number)
+  _ = lanes.locate(number)
+  _ = lanes.position_of(kind, number)
+  if 0 <= number <= lanes.size() {
+    proof mixed.latest_is_the_nearest(lanes, number)
+    _ = lanes.count_before(kind, number)
+    _ = lanes.latest_before(kind, number)
+  }
+
+  if 0 <= number < lanes.size() { _ = lanes.remove(number) }
+  if items.pop() is some(item) and 0 <= number <= lanes.size() { lanes.insert(number, item) }
+  if items.pop() is some(item) and 0 <= number <= lanes.size() {
+    mixed.latest_edit_changes_one_item(edit lanes, number, item)
+  }
+
+  if items.pop() is some(item) and 0 <= number < lanes.count(item.kind()) {
+    mixed.lane_edit_changes_one_item(edit lanes, number, item)
+  }
+
   _ = lanes.replace_a([]) catch _ {}
   _ = lanes.replace_b([]) catch _ {}
   _ = lanes.replace_c([]) catch _ {}
   _ = lanes.replace_d([]) catch _ {}
-
-  var spares = Lanes<A, B, C, D>.of(items)
-  lanes.insert(0, spares.remove(0))
-  mixed.lane_edit_changes_one_item(edit lanes, 0, spares.remove(0))
-  mixed.latest_edit_changes_one_item(edit lanes, 0, spares.remove(0))
+  lanes = Lanes<A, B, C, D>.of(items)
 }
