@@ -149,7 +149,7 @@ internal fn latest_edit_changes_one_item<A: Owned, B: Owned, C: Owned, D: Owned>
   }
 }
 
-// Walks to the end, as a caller would, and then asks for `extra` more batches.
+// Walks to the end, which takes at most a batch for each item, and then asks for `extra` more.
 internal fn walk_gives_each_item_once<A: Owned, B: Owned, C: Owned, D: Owned>(
   lanes: Lanes<A, B, C, D>,
   extra: Size,
@@ -159,11 +159,11 @@ internal fn walk_gives_each_item_once<A: Owned, B: Owned, C: Owned, D: Owned>(
 
   var batches = lanes.batches()
   spec var walked: [Item<A, B, C, D>] = []
-  while batches.next() is some(batch) {
-    decreases lanes.size() - batches.position
-    invariant identical(batches.lanes, lanes)
+  for round in 0..lanes.size() {
+    invariant identical(batches.lanes, lanes) and round <= batches.position
     invariant identical(walked, lanes.items()[..batches.position])
 
+    batch = batches.next() else break
     spec walked = walked + batch.listed()
   }
 
