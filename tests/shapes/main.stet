@@ -1,0 +1,143 @@
+// Compares every call with a plain list, at every position, on shapes that strain the tags' 16-bit
+// counts. test/shapes.sh releases it, so that it runs the real vector instructions.
+import mixed { Kind }
+import random { Rng }
+import ./plain { Numbered, Numbers, Pattern, numbered, plain_list, run_starts, walk, wrong_lookups }
+
+// The number of items that one set of 16-bit counts covers.
+const section = 65_536
+
+// The first positions of a block, a page and a section of tags.
+const edges = [64, 2048, section, 2 * section]
+
+type Shape = runs(List<(Kind, Int)>) | drawn(Pattern, Int)
+
+fn shapes() -> List<Shape> {
+  var all: List<Shape> = [:runs([]), :drawn(:long_runs, 33 * section + 1)]
+  for number, kind in Kind.all {
+    other = Kind.all[(number + 1) % 4]
+    rare = Kind.all[(number + 2) % 4]
+    for length in [section - 1, section, section + 1] {
+      all.push(:runs([(kind, length)]))
+      all.push(:runs([(kind, length), (other, length), (kind, 1)]))
+    }
+
+    // Gaps: whole sections have none of the rare kind.
+    all.push(:runs([(rare, 1), (kind, 3 * section), (rare, 1), (other, section + 1), (rare, 1)]))
+    all.push(:runs([(kind, section - 1), (rare, 2), (other, 2 * section + 70)]))
+  }
+
+  for pattern in [Pattern.drawing, :uniform, :long_runs] {
+    for size in [2047, 2 * section - 3, 5 * section] { all.push(:drawn(pattern, size)) }
+  }
+
+  all
+}
+
+fn Shape.items(self, edit rng: Rng) -> List<Numbered> {
+  match self {
+    :drawn(pattern, size) => plain_list(edit rng, pattern, size)
+    :runs(runs) => {
+      var items = List<Numbered>()
+      for (kind, length) in runs {
+        for _ in 0..length { items.push(numbered(kind, items.size)) }
+      }
+
+      items
+    }
+  }
+}
+
+fn value_of(item: Numbered) -> Int {
+  (:a(value) | :b(value) | :c(value) | :d(value)) = item
+  value
+}
+
+fn item_at(lanes: Numbers, position: Int) -> Numbered? {
+  item = try lanes.get(position)
+  (:a(value) | :b(value) | :c(value) | :d(value)) = item
+  numbered(item.kind(), value)
+}
+
+fn latest_values(lanes: Numbers, position: Int) -> [Int?; 4] {
+  [
+    lanes.latest_a_before(position),
+    lanes.latest_b_before(position),
+    lanes.latest_c_before(position),
+    lanes.latest_d_before(position),
+  ]
+}
+
+fn wrong_answers(lanes: Numbers, model: [Numbered]) -> List<Text> {
+  var wrong = wrong_lookups(lanes, model, 1)
+  var latest: [Int?; 4] = [none; 4], values = List.filled(4, List<Int>())
+  for position in 0..=model.size {
+    if latest_values(lanes, position) != latest { wrong.push("latest items before {position}") }
+    if item_at(lanes, position) != model.get(position) { wrong.push("get({position})") }
+    item = model.get(position) else break
+    latest[Int(item.kind())] = value_of(item)
+    values[Int(item.kind())].push(value_of(item))
+  }
+
+  for number, lane in [lanes.lane_a(), lanes.lane_b(), lanes.lane_c(), lanes.lane_d()] {
+    if lane != values[number] { wrong.push("lane {Kind.all[number]}") }
+  }
+
+  if lanes.to_list() != model { wrong.push("to_list") }
+  if walk(lanes) != (copy model, run_starts(model)) { wrong.push("batches") }
+  if not Set.of([Numbers.of(model)]).has(lanes) { wrong.push("use as a key") }
+  wrong
+}
+
+// Lists both ends, each side of each edge, and some positions at random.
+fn places(edit rng: Rng, last: Int) -> List<Int> {
+  beside_edges = edges.flat_map(edge => [edge - 1, edge]).filter(position => position < last)
+  [last, 0] + beside_edges + List.filled_by(6, _ => rng.below(last + 1))
+}
+
+type Mismatch { stage: Text, wrong: List<Text> }
+
+fn compare(stage: Str, lanes: Numbers, model: [Numbered]) {
+  wrong = wrong_answers(lanes, model)
+  if not wrong.is_empty() { fail Mismatch { stage, wrong } }
+}
+
+// Inserts and removals are compared apart, since a slip in one could undo a slip in the other.
+fn try_shape(edit rng: Rng, shape: Shape) {
+  var model = shape.items(edit rng)
+  var lanes = Numbers.of(model)
+  compare("pushes", lanes, model)
+
+  for round, position in places(edit rng, model.size) {
+    item = numbered(Kind.all[rng.below(4)], -1 - round)
+    lanes.insert(position, item)
+    model.insert(position, item)
+  }
+
+  compare("inserts", lanes, model)
+
+  // This goes down past the first size.
+  for place in places(edit rng, model.size - 1) + [0, 0, 0] {
+    if model.is_empty() { break }
+    position = min(place, model.size - 1)
+    if lanes.remove(position) != model.remove(position) {
+      fail Mismatch { stage: "removals", wrong: ["remove({position})"] }
+    }
+  }
+
+  compare("removals", lanes, model)
+}
+
+fn main() -> u8 {
+  var rng = random.new(1)
+  all = shapes()
+  for shape in all {
+    try_shape(edit rng, shape) catch mismatch {
+      Console.print("{shape} is wrong after its {mismatch.stage}: {mismatch.wrong.first_items(5)}")
+      return 1
+    }
+  }
+
+  Console.print("{all.size} shapes match a plain list")
+  0
+}

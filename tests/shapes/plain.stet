@@ -1,0 +1,97 @@
+// Makes long plain lists, and compares a sequence with one. It isn't a .tests file because a
+// released program uses it too.
+import mixed { Item, Kind, Lanes, Location }
+import random { Rng }
+
+pub type Numbers = Lanes<Int, Int, Int, Int>
+pub type Numbered = Item<Int, Int, Int, Int>
+
+pub type Pattern = drawing | uniform | one_kind(Kind) | long_runs
+
+pub fn numbered(kind: Kind, serial: Int) -> Numbered {
+  match kind {
+    :a => :a(serial)
+    :b => :b(serial)
+    :c => :c(serial)
+    :d => :d(serial)
+  }
+}
+
+// Returns the kind and the length of a run of items.
+fn next_run(edit rng: Rng, pattern: Pattern) -> (Kind, Int) {
+  match pattern {
+    :drawing => match rng.below(1000) {
+      0 => (:d, 1)
+      1..=160 => (:c, 1)
+      161..=335 => (:b, 1 + rng.below(8))
+      else => (:a, 1 + rng.below(8))
+    }
+    :uniform => (Kind.all[rng.below(4)], 1)
+    :one_kind(kind) => (kind, 1)
+    :long_runs => (Kind.all[rng.below(4)], 1 << rng.below(17))
+  }
+}
+
+pub fn plain_list(edit rng: Rng, pattern: Pattern, size: Int) -> List<Numbered> {
+  var items = List<Numbered>()
+  while items.size < size {
+    (kind, length) = next_run(edit rng, pattern)
+    for _ in 0..min(length, size - items.size) { items.push(numbered(kind, items.size)) }
+  }
+
+  items
+}
+
+// Lists what's wrong at every `stride`th position, and at each one beside a multiple of 1,024.
+pub fn wrong_lookups(lanes: Numbers, model: [Numbered], stride: Int) -> List<Text> {
+  var wrong = List<Text>(), counts = [0; 4], latest: [Location?; 4] = [none; 4]
+  for position in 0..=model.size {
+    is_tried = position % stride == 0 or (position + 1) % 1024 < 3 or position >= model.size - 1
+    if is_tried {
+      for kind in Kind.all {
+        if lanes.count_before(kind, position) != counts[Int(kind)] {
+          wrong.push("count_before({kind}, {position})")
+        }
+
+        if lanes.latest_before(kind, position) != latest[Int(kind)] {
+          wrong.push("latest_before({kind}, {position})")
+        }
+      }
+    }
+
+    kind = model.get(position)?.kind() else break
+    location = Location { position, kind, index: counts[Int(kind)] }
+    if is_tried or kind == :d {
+      if lanes.locate(position) != location { wrong.push("locate({position})") }
+      if lanes.position_of(kind, location.index) != position {
+        wrong.push("position_of({kind}, {location.index})")
+      }
+    }
+
+    latest[Int(kind)] = location
+    counts[Int(kind)] += 1
+  }
+
+  wrong
+}
+
+// Returns the items of the batches, and the position where each batch starts.
+pub fn walk(lanes: Numbers) -> (List<Numbered>, List<Int>) {
+  var items = List<Numbered>(), starts = List<Int>()
+  for batch in lanes.batches() {
+    starts.push(batch.start)
+    (:a(values) | :b(values) | :c(values) | :d(values)) = batch.items
+    for value in values { items.push(numbered(batch.items.kind(), value)) }
+  }
+
+  (items, starts)
+}
+
+pub fn run_starts(model: [Numbered]) -> List<Int> {
+  var starts = List<Int>()
+  for position, item in model {
+    if position == 0 or item.kind() != model[position - 1].kind() { starts.push(position) }
+  }
+
+  starts
+}
