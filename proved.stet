@@ -66,27 +66,11 @@ pub proof fn equal_by_items<A: Owned + Equal, B: Owned + Equal, C: Owned + Equal
   claim (one == other) == are_equal(one.items(), other.items())
 
   if are_equal(one.items(), other.items()) {
-    prove one.kinds() == other.kinds()
     one.tags.stored_one_way(other.tags)
     lane_follows_items(one, other, :a)
     lane_follows_items(one, other, :b)
     lane_follows_items(one, other, :c)
     lane_follows_items(one, other, :d)
-    prove every i in 0..one.a.size { one.a[i] == other.a[i] } by {
-      prove one.lane_item(:a, i) == other.lane_item(:a, i)
-    }
-
-    prove every i in 0..one.b.size { one.b[i] == other.b[i] } by {
-      prove one.lane_item(:b, i) == other.lane_item(:b, i)
-    }
-
-    prove every i in 0..one.c.size { one.c[i] == other.c[i] } by {
-      prove one.lane_item(:c, i) == other.lane_item(:c, i)
-    }
-
-    prove every i in 0..one.d.size { one.d[i] == other.d[i] } by {
-      prove one.lane_item(:d, i) == other.lane_item(:d, i)
-    }
   }
 }
 

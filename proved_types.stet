@@ -41,6 +41,8 @@ fn compare_and_copy<A: Owned + Equal + Copy, B: Owned + Equal + Copy, C: Owned +
   items: [Item<A, B, C, D>],
 ) {
   other = Lanes<A, B, C, D>.of(items)
+
+  // This has the law proved for these types.
   proof mixed.equal_by_items(lanes, other)
   _ = lanes.to_list()
 }
@@ -53,6 +55,7 @@ fn call_the_rest<A: Owned, B: Owned, C: Owned, D: Owned>(
   kind: Kind,
   number: Int,
 ) {
+  // This has the law proved for these types. Without a comment, `--prune` would delete it.
   proof mixed.lanes_keep_the_order(lanes)
   _ = mixed.walk_gives_each_item_once(lanes, items.size)
   _ = lanes.is_empty()
@@ -60,6 +63,7 @@ fn call_the_rest<A: Owned, B: Owned, C: Owned, D: Owned>(
   _ = lanes.locate(number)
   _ = lanes.position_of(kind, number)
   if 0 <= number <= lanes.size() {
+    // This has the law proved for these types.
     proof mixed.latest_is_the_nearest(lanes, number)
     _ = lanes.count_before(kind, number)
     _ = lanes.latest_before(kind, number)

@@ -56,12 +56,10 @@ internal inline fn Tags.position_of(self, kind: Kind, index: Int) -> Int {
   claim 0 <= result < @size and @kinds()[result] == kind
   claim @kinds()[..result].count_of(kind) == index
 
-  proof counts_grow(@kinds(), kind, (@blocks.size - 1) * width, @size)
   (number, in_block) = @counts.last_at_most(kind, index)
   block = @blocks[number]
   spec used = min(width, @size - number * width)
   proof count_within(block, number, @kinds(), kind, used)
-  proof counts_grow(block.kinds(), kind, used, width)
   offset = block.offset_of(kind, in_block)
   proof found_within(block, number, @kinds(), kind, offset)
   number * width + offset
@@ -187,7 +185,6 @@ pub fn Tags.insert(edit self, position: Int, kind: Kind) {
     proof counts_still_hold(@counts, was, now)
   }
 
-  prove blocks_hold(@blocks, now) and counts_hold(@counts, now)
   @size += 1
   proof read_back(@blocks, now)
   if @size % width == 0 { add_block(edit @blocks, edit @counts) }

@@ -74,12 +74,4 @@ proof fn alike_without_changes(block: Block, first: Offset, last: Offset) {
 pub proof fn Block.stored_one_way(self, other: Block) {
   require every offset in 0..width { @get(offset) == other.get(offset) }
   claim self == other
-
-  same_bits(@low, other.low)
-  same_bits(@high, other.high)
-}
-
-proof fn same_bits(one: u64, other: u64) {
-  require every offset in 0..width { has_bit(one, offset) == has_bit(other, offset) }
-  claim one == other by bits
 }

@@ -205,14 +205,6 @@ pub proof fn Counts.stored_one_way(self, other: Counts) {
   claim self == other
 
   prove @of(:a).size == other.of(:a).size
-  prove every kind in 0..4 {
-    every number in 0..@size {
-      stored_count(@pages, @sections, kind, number)
-        == stored_count(other.pages, other.sections, kind, number)
-    }
-  } by {
-    prove @of(Kind.all[kind])[number] == other.of(Kind.all[kind])[number]
-  }
 
   prove every number in 0..@sections.size {
     every kind in 0..4 {
@@ -233,7 +225,4 @@ pub proof fn Counts.stored_one_way(self, other: Counts) {
         == stored_count(other.pages, other.sections, kind, page * slots + slot)
     }
   }
-
-  prove @pages == other.pages
-  prove every number in 0..@sections.size { @sections[number] == other.sections[number] }
 }

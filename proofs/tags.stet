@@ -97,10 +97,6 @@ pub proof fn counts_grow(kinds: [Kind], kind: Kind, start: Int, end: Int) {
 proof fn counts_rise(counts: [Int], kinds: [Kind], kind: Kind) {
   require counts.size > 0, are_counts(counts, kinds, kind)
   claim rises_by_blocks(counts)
-
-  prove every i in 0..counts.size {
-    every j in i..counts.size { 0 <= counts[j] - counts[i] <= (j - i) * width }
-  }
 }
 
 proof fn none_between(kinds: [Kind], kind: Kind, start: Int, end: Int) {
@@ -218,8 +214,6 @@ pub proof fn Tags.stored_one_way(self, other: Tags) {
   prove every number in 0..@blocks.size { @blocks[number] == other.blocks[number] } by {
     @blocks[number].stored_one_way(other.blocks[number])
   }
-
-  prove every kind: Kind { @counts.of(kind) == other.counts.of(kind) }
 
   @counts.stored_one_way(other.counts)
 }
