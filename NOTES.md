@@ -9,9 +9,13 @@
 2. Each lane holds all my items of its kind and no others, in that list's order.
 3. An overall position and the lane index that it translates to name the same item, in both directions.
 4. The latest item of a kind before a position is the nearest one, and I'm told there's none only if there is none.
-5. Batches give me every item once, in order, and no batch is empty or could be longer.
+5. Batches give me every item once, in order, and no batch is empty or could be longer. A walk that has ended stays ended.
 6. A replacement lane is accepted exactly when its length matches the tags. It changes no other lane and no order, and a refused one changes nothing.
+7. An edit through a lent lane, or through the latest item, changes the item that I edited and nothing else.
+8. Two sequences are equal, and are the same key, exactly when they have equal items in the same order.
+9. An insert, a removal, a count or a search for the latest item panics if its position is out of range, and not if it's in range.
 
 ## Other rules
 - A replacement lane that's refused is dropped. If its items can't be copied, compare its length with `count` first.
+- Items are compared by their own `==`, so a sequence that holds a NaN isn't equal to itself.
 - A `Location` is a plain value, and doesn't follow its item through later inserts and removals.

@@ -63,7 +63,23 @@ bench/drawing/main.stet times a whole job: a drawing list that's edited, searche
 - Each lane is that list's items of its kind, in the same order.
 - `locate`, `position_of` and `count_before` agree with counting through that list, and return none only for a position or an index that doesn't exist.
 - The `latest` calls find the nearest earlier item of the kind, and return none only if there is none.
-- Batches start at position 0, and each starts where the last one ended, until the sequence ends. Each has exactly the items at its positions, isn't empty, and is followed by the end or by another kind.
-- A replacement lane is accepted exactly when its length matches the tags. It changes only that lane, and a refused one changes nothing.
+- Writing an item through a lent lane, or through the latest item, changes that item and no other, and leaves the order alone. If there's no latest item, nothing changes.
+- Batches start at position 0, and each starts where the last one ended, until the sequence ends. Each has exactly the items at its positions, isn't empty, and is followed by the end or by another kind. A whole walk gives every item once, in order, and a walk that has ended stays ended.
+- A replacement lane is accepted exactly when its length matches the tags. It changes only that lane, and returns the old one. A refused one changes nothing, and its `WrongLength` names the lane and gives both lengths.
+- Two sequences are `==` exactly when they have equal items in the same order, whatever edits made them.
+- Given a valid position, no index, sum or count in the package goes out of range, unless the program runs out of room.
 
-The proofs go down to the bit operations on the tags. They're about calls that return, and those of the generic code are checked for lanes of Int. Other element types, edits made through `lane_a()` or `latest_a_before`, `==`, use as a key and the contents of `WrongLength` are only tested. Generated tests also compare the calls with a plain list, and test/importer.sh checks a released build's answers on a million items. Positions and lane indexes are also checked at run time. The times above aren't proved.
+The proofs go down to the bit operations on the tags, and stop here:
+- The generic code is proved for the three sets of item types in proved_types.stet: four lanes of Int; Text, F64, a record and a Map; and two lanes of items that can't be copied, which have no `==` or `to_list`. It isn't proved for every type at once. In your project, `stet prove deps` proves the package's claims again.
+- Apart from the last line above, they're about calls that return.
+- They're about the source code, and not the machine code or the times above.
+
+## What's only tested
+- A sequence works as a key of a Map or a Set. The `==` that this rests on is proved, but the hashing isn't.
+- A position out of range panics before the call changes anything. That's checked at run time, on every call.
+- An item that can't be copied is dropped exactly once, and a refused lane drops only its own items.
+- The compiler refuses to resize a lent lane, to edit a sequence during a walk, or to make an item for an unused lane (test/misuse.sh).
+- The wording of `WrongLength`'s message.
+- Released builds give the right answers, with AVX-512 and without. test/shapes.sh compares their reads, searches, walks, inserts and removals with a plain list, on up to two million items, with runs and gaps of more than 65,536. test/importer.sh checks the drawing load's checksum. A machine only runs the vector instructions that it has.
+
+Generated tests also compare the proved calls with a plain list.

@@ -1,6 +1,6 @@
 #!/bin/sh
 # Releases the drawing benchmark from a separate project, as a user of the package would, and runs it
-# at full size. Unlike the other tests, this runs the real vector instructions.
+# at full size. Unlike the .tests files, this runs the real vector instructions.
 set -eu
 
 package=$PWD

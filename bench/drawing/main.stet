@@ -1,5 +1,5 @@
-// Builds a drawing list and uses it for some frames, as TICKET.md describes. The arguments are the
-// number of items, the number of frames and the number of lookups of each sort in a frame.
+// Builds a drawing list and uses it for some frames. The arguments are the number of items, the
+// number of frames and the number of lookups of each sort in a frame.
 //
 // It prints a checksum of every answer, so that two builds can be compared, and logs the times.
 import mixed { Item, Kind, Lanes }
