@@ -321,12 +321,23 @@ pub fn Lanes.to_list<A: Owned + Copy, B: Owned + Copy, C: Owned + Copy, D: Owned
 ) -> List<Item<A, B, C, D>> {
   claim identical(result, @items())
 
-  List.filled_by(@tags.size, position => match @tags.get(position) {
+  List.filled_by(@tags.size, position => @copy_at(position))
+}
+
+// This is apart from `to_list` because its indexes take minutes to prove inside a closure.
+fn Lanes.copy_at<A: Owned + Copy, B: Owned + Copy, C: Owned + Copy, D: Owned + Copy>(
+  self,
+  position: Int,
+) -> Item<A, B, C, D> {
+  require 0 <= position < @tags.size
+  claim identical(result, @items()[position])
+
+  match @tags.get(position) {
     :a => :a(@a[@tags.count_before(:a, position)])
     :b => :b(@b[@tags.count_before(:b, position)])
     :c => :c(@c[@tags.count_before(:c, position)])
     :d => :d(@d[@tags.count_before(:d, position)])
-  })
+  }
 }
 
 // Neighboring items of one kind, as a slice of their lane. They fill the positions `start..end`.
