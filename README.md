@@ -70,7 +70,7 @@ bench/drawing/main.stet times a whole job: a drawing list that's edited, searche
 - Given a valid position, no index, sum or count in the package goes out of range, unless the program runs out of room.
 
 The proofs go down to the bit operations on the tags, and stop here:
-- The generic code is proved for the three sets of item types in proved_types.stet: four lanes of Int; Text, F64, a record and a Map; and two lanes of items that can't be copied, which have no `==` or `to_list`. It isn't proved for every type at once. In your project, `stet prove deps` proves the package's claims again.
+- The generic code is proved for the three sets of item types in proved_types.stet: four lanes of Int; Text, F64, a record and a Map; and two lanes of items that can't be copied, which have no `==` or `to_list`. It isn't proved for every type at once. To rely on a claim at your own types, put a claim on your function that calls the package, and your release proves it.
 - Apart from the last line above, they're about calls that return.
 - They're about the source code, and not the machine code or the times above.
 
