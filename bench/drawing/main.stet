@@ -155,12 +155,16 @@ fn walk_batches(drawing: Drawing) -> Int {
   sum
 }
 
+// Returns the exit code.
+fn refuse_arguments() -> u8 {
+  Log.line("give the numbers of items (at least 1), frames and lookups, such as 1000000 100 100000")
+  2
+}
+
 fn main() -> u8 {
-  numbers = Env.args().map(argument => argument.to_int() else 0)
-  [size, frames, lookups] = numbers else {
-    Log.line("give the numbers of items, frames and lookups, such as 1000000 100 100000")
-    return 2
-  }
+  numbers = Env.args().map(argument => argument.to_int())
+  [some(size), some(frames), some(lookups)] = numbers else return refuse_arguments()
+  if size < 1 or frames < 0 or lookups < 0 { return refuse_arguments() }
 
   var rng = random.new(1), drawing = Drawing.new(), totals = Totals {}
   totals.run(:build, () => build(edit drawing, edit rng, size))
