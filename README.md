@@ -67,7 +67,7 @@ bench/drawing/main.stet times a whole job: a drawing list that's edited, searche
 - Batches start at position 0, and each starts where the last one ended, until the sequence ends. Each has exactly the items at its positions, isn't empty, and is followed by the end or by another kind. A whole walk gives every item once, in order, and a walk that has ended stays ended.
 - A replacement lane is accepted exactly when its length matches the tags. It changes only that lane, and returns the old one. A refused one changes nothing, and its `WrongLength` names the lane and gives both lengths.
 - Two sequences are `==` exactly when they have equal items in the same order, whatever edits made them.
-- Given a valid position, no index, sum or count in the package goes out of range, unless the program runs out of room.
+- Given a valid position, no call panics, unless memory runs out.
 
 The proofs go down to the bit operations on the tags, and stop here:
 - The generic code is proved for the three sets of item types in proved_types.stet: four lanes of Int; Text, F64, a record and a Map; and two lanes of items that can't be copied, which have no `==` or `to_list`. It isn't proved for every type at once. To rely on a claim at your own types, put a claim on your function that calls the package, and your release proves it.
