@@ -61,7 +61,7 @@ bench/drawing/main.stet times a whole job: a drawing list that's edited, searche
 ## What's proved
 - After any pushes, inserts and removals, `get`, `to_list` and `remove` give the items that a plain list of variants would.
 - Each lane is that list's items of its kind, in the same order.
-- `locate`, `position_of` and `count_before` agree with counting through that list, and return none only for a position or an index that doesn't exist.
+- `locate`, `position_of` and `count_before` agree with counting through that list, and return none only for a position or an index that doesn't exist. Translating a position to its index and back gives the same position.
 - The `latest` calls find the nearest earlier item of the kind, and return none only if there is none.
 - Writing an item through a lent lane, or through the latest item, changes that item and no other, and leaves the order alone. If there's no latest item, nothing changes.
 - Batches start at position 0, and each starts where the last one ended, until the sequence ends. Each has exactly the items at its positions, isn't empty, and is followed by the end or by another kind. A whole walk gives every item once, in order, and a walk that has ended stays ended.

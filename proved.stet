@@ -16,6 +16,18 @@ pub proof fn lanes_keep_the_order<A: Owned, B: Owned, C: Owned, D: Owned>(
   lane_is_filtered(lanes, :d, lanes.size())
 }
 
+// Translating a position to its lane and back gives that position, and no other item's.
+pub proof fn translation_comes_back<A: Owned, B: Owned, C: Owned, D: Owned>(
+  lanes: Lanes<A, B, C, D>,
+  position: Int,
+) {
+  require 0 <= position < lanes.size()
+  claim lanes.locate(position) is some(location)
+    and lanes.position_of(location.kind, location.index) == position
+
+  indexes_differ(lanes.kinds())
+}
+
 pub proof fn latest_is_the_nearest<A: Owned, B: Owned, C: Owned, D: Owned>(
   lanes: Lanes<A, B, C, D>,
   position: Int,

@@ -69,7 +69,12 @@ fn call_the_rest<A: Owned, B: Owned, C: Owned, D: Owned>(
     _ = lanes.latest_before(kind, number)
   }
 
-  if 0 <= number < lanes.size() { _ = lanes.remove(number) }
+  if 0 <= number < lanes.size() {
+    // This has the law proved for these types.
+    proof mixed.translation_comes_back(lanes, number)
+    _ = lanes.remove(number)
+  }
+
   if items.pop() is some(item) and 0 <= number <= lanes.size() { lanes.insert(number, item) }
   if items.pop() is some(item) and 0 <= number <= lanes.size() {
     mixed.latest_edit_changes_one_item(edit lanes, number, item)
