@@ -1,8 +1,9 @@
 # Notes
 
 ## Open questions
-- SPEC.md asks for two, three or four element types. Stet has no variadic generics and no empty variant, so there is one type with four lanes, whose last two default to `Unused`. No item can be put in an unused lane, but a `match` on an item still needs an arm for it. Would separate types for two and three lanes be worth three copies of the interface?
+- SPEC.md asks for two, three or four element types. Stet has no variadic generics and no empty variant, so there is one type with four lanes, whose last two default to `Unused`. No item can be put in an unused lane, but a `match` on an item still needs an arm for it, and an item of a two- or three-lane sequence can't be written as Json or Bytes, as one of four lanes can. Would separate types for two and three lanes be worth three copies of the interface?
 - "The latest item of one kind before a position" is read as strictly before: the item at that position doesn't count.
+- A replacement lane that's refused is dropped, so a caller whose items can't be copied loses them, and their cleanups run. Should it get them back? `replace_a(edit items)` could swap the two lists and leave a refused one alone, but every caller would have to change.
 
 ## Rules that must always hold
 1. Reading by position gives me what a plain list of variants would, after any inserts and removals.
@@ -16,6 +17,6 @@
 9. An insert, a removal, a count or a search for the latest item panics if its position is out of range, and not if it's in range.
 
 ## Other rules
-- A replacement lane that's refused is dropped. If its items can't be copied, compare its length with `count` first.
+- An importer can't interpolate an `Item` or a `Batch` in a string, and has to match it and print what it holds.
 - Items are compared by their own `==`, so a sequence that holds a NaN isn't equal to itself.
 - A `Location` is a plain value, and doesn't follow its item through later inserts and removals.

@@ -44,6 +44,8 @@ The lanes are `:a` to `:d`, in the order of the type's arguments, and an item is
 
 Each call with `_a` in its name has a `_b`, a `_c` and a `_d` too. `insert`, `count_before` and the `latest` calls require a position from 0 to the size, and `remove` one below the size. Like a List, they panic on any other. Two sequences are `==` if they have equal items in the same order, and a sequence can be a key if its items can.
 
+A refused replacement lane is dropped, so if its items can't be copied, compare its length with `count` first.
+
 ## Speed
 bench/main.stet times the package beside a plain list of variants. Build it with `stet build bench/main.stet -o tmp/bench`, and run `tmp/bench 1000000`. With a million items of 4 to 32 bytes in random order, one run gave:
 
@@ -70,8 +72,9 @@ bench/drawing/main.stet times a whole job: a drawing list that's edited, searche
 - Given a valid position, no call panics, unless memory runs out.
 
 The proofs go down to the bit operations on the tags, and stop here:
-- The generic code is proved for the three sets of item types in proved_types.stet: four lanes of Int; Text, F64, a record and a Map; and two lanes of items that can't be copied, which have no `==` or `to_list`. It isn't proved for every type at once. To rely on a claim at your own types, put a claim on your function that calls the package, and your release proves it.
-- Apart from the last line above, they're about calls that return.
+- The generic code is proved for the three sets of item types in proved_types.stet: four lanes of Int; Text, F64, a record and a Map; and two lanes of items that can't be copied, which have no `==` or `to_list`. It isn't proved for every type at once. To rely on a claim at your own types, put a claim on your function that calls the package, and your release has to prove it. It can cite the `pub` laws in proved.stet, as in `proof mixed.translation_comes_back(lanes, position)`.
+- Your release doesn't get the proof that no call panics. So your code that calls the package can have `must only panic explicitly`, but not `must not panic`.
+- They don't rule out a call that never returns.
 - They're about the source code, and not the machine code or the times above.
 
 ## What's only tested
