@@ -60,6 +60,20 @@ internal fn Block.set_spare(edit self, offset: Offset, kind: Kind) {
   @high |= high_bit(kind) << offset
 }
 
+// Copies the tags `start..end` of another block over ones that are still `:a`, from `offset` on.
+pub fn Block.copy_to_spare(edit self, offset: Offset, source: Block, start: Offset, end: Int) {
+  require start < end <= width
+
+  @low |= bits_between(source.low, start, end - 1) <<% offset
+  @high |= bits_between(source.high, start, end - 1) <<% offset
+}
+
+// Makes the tags from `offset` on spare.
+pub fn Block.clear_from(edit self, offset: Offset) {
+  @low &= bits_below(offset)
+  @high &= bits_below(offset)
+}
+
 // Moves the tags from `offset` on up by one, and returns the one that falls off the end.
 pub fn Block.insert(edit self, offset: Offset, kind: Kind) -> Kind {
   claim result == (old self).get(width - 1) and @get(offset) == kind
@@ -251,6 +265,11 @@ fn high_bit(kind: Kind) -> u64 { u64(Int(kind)) >> 1 }
 fn has_bit(word: u64, offset: Offset) -> Bool { ((word >> offset) & 1) == 1 }
 
 fn bits_below(offset: Offset) -> u64 { (u64(1) << offset) - 1 }
+
+// Returns the bits from `first` through `last`, moved down to the start of the word.
+fn bits_between(word: u64, first: Offset, last: Offset) -> u64 {
+  (word & (~u64(0) >> (width - 1 - last))) >> first
+}
 
 // Entry `8 * byte + n` is the offset of the byte's set bit that has n others below it, if any.
 type BitOffsets = [u8; 2048]

@@ -71,3 +71,18 @@ test "looking back 64 tags agrees with a scan" (previous: Block, block: Block, k
     expect block.distance_back(previous, kind, offset) == found.map(it => width - it)
   }
 }
+
+test "a range of tags is copied over cleared ones" (start: Block, source: Block, offset: Offset) {
+  var cleared = copy start
+  cleared.clear_from(offset)
+  kept = start.list()[..offset]
+  expect cleared.list() == kept + List.filled(width - offset, Kind.a)
+  for first in [0, 1, 31, 63] {
+    for count in 1..=width - max(first, offset) {
+      var block = copy cleared
+      block.copy_to_spare(offset, source, first, first + count)
+      spare = List.filled(width - offset - count, Kind.a)
+      expect block.list() == kept + source.list()[first..first + count] + spare
+    }
+  }
+}

@@ -9,7 +9,7 @@
 
 part proofs/tags
 
-import ./block { Block, Kind, width }
+import ./block { Block, Kind, Offset, width }
 import ./counts { Adjustment, Counts, rises_by_blocks }
 
 // The last block always has room, so every position up to and including `size` has a block. Its
@@ -264,4 +264,65 @@ pub fn Tags.remove(edit self, position: Int) {
   prove holds(@blocks[first], first, now)
   prove blocks_hold(@blocks, now)
   proof read_back(@blocks, now)
+}
+
+// Takes out the tags in `start..end`, and returns them. This and `paste` don't visit earlier
+// blocks.
+pub fn Tags.cut(edit self, start: Int, end: Int) -> Tags {
+  require 0 <= start <= end <= @size
+
+  piece = @slice(start, end)
+  later = @slice(end, @size)
+  @truncate(start)
+  @extend(later, 0, later.size)
+  piece
+}
+
+pub fn Tags.paste(edit self, position: Int, piece: Tags) {
+  require 0 <= position <= @size
+
+  later = @slice(position, @size)
+  @truncate(position)
+  @extend(piece, 0, piece.size)
+  @extend(later, 0, later.size)
+}
+
+fn Tags.slice(self, start: Int, end: Int) -> Tags {
+  require 0 <= start <= end <= @size
+
+  var tags = Tags.new()
+  tags.extend(self, start, end)
+  tags
+}
+
+// Adds a copy of the source's tags in `start..end`.
+fn Tags.extend(edit self, source: Tags, start: Int, end: Int) {
+  require 0 <= start <= end <= source.size
+
+  var at = start
+  while at < end {
+    // Go as far as the next edge of a block, on either side.
+    offset = at % width
+    count = min(end - at, width - max(offset, @size % width))
+    @push_from(source.blocks[at / width], offset, offset + count)
+    at += count
+  }
+}
+
+// Adds a block's tags in `start..end`, which have to fit in the last block.
+inline fn Tags.push_from(edit self, source: Block, start: Offset, end: Int) {
+  @blocks[@size / width].copy_to_spare(@size % width, source, start, end)
+  @size += end - start
+  if @size % width == 0 { add_block(edit @blocks, edit @counts) }
+}
+
+// Keeps the first `size` tags.
+fn Tags.truncate(edit self, size: Size) {
+  require size <= @size
+
+  @size = size
+  last = size / width
+  @blocks.truncate(last + 1)
+  @blocks[last].clear_from(size % width)
+  while @counts.size > last + 1 { @counts.pop() }
 }

@@ -74,3 +74,26 @@ test "crossing the edge of a page or a section leaves no trace" {
     expect tags == start
   }
 }
+
+fn cut_and_paste_back(kinds: [Kind], places: [Int]) {
+  whole = tags_of(kinds)
+  for start in places {
+    for end in places.filter(place => place >= start) {
+      var tags = copy whole
+      piece = tags.cut(start, end)
+      expect piece == tags_of(kinds[start..end])
+      expect tags == tags_of(kinds[..start] + kinds[end..])
+      tags.paste(start, piece)
+      expect tags == whole
+    }
+  }
+}
+
+test "every range can be cut and pasted back, at sizes around a block's edge" {
+  size = each(0, 1, 63, 64, 65, 128, 130)
+  cut_and_paste_back(mixed_kinds(size), List.filled_by(size + 1, position => position))
+}
+
+test "a cut or a paste across the edge of a page or a section leaves no trace" {
+  cut_and_paste_back(mixed_kinds(67_600), [0, 2047, 2048, 65_535, 65_536, 67_600])
+}
