@@ -36,8 +36,8 @@ pub fn Item.kind(self) -> Kind {
   }
 }
 
-// Where an item is, both in the whole sequence and in its lane. An insert or a removal before the
-// item makes this out of date.
+// Where an item is, both in the whole sequence and in its lane. Adding or removing items before it
+// makes this out of date.
 pub data Location { position: Size, kind: Kind, index: Size }
 
 // A replacement lane didn't have one item for each tag of its kind.
@@ -250,6 +250,42 @@ pub fn Lanes.remove(edit self, position: Int) -> ignorable Item<A, B, C, D> {
     :c => :c(@c.remove(index))
     :d => :d(@d.remove(index))
   }
+}
+
+// Takes out the items in `start..end`, and returns them as a sequence. The later ones move down.
+pub fn Lanes.cut(edit self, start: Int, end: Int) -> ignorable Lanes<A, B, C, D> {
+  require 0 <= start <= end <= @size()
+
+  a = cut_lane(edit @a, @tags.count_before(:a, start), @tags.count_before(:a, end))
+  b = cut_lane(edit @b, @tags.count_before(:b, start), @tags.count_before(:b, end))
+  c = cut_lane(edit @c, @tags.count_before(:c, start), @tags.count_before(:c, end))
+  d = cut_lane(edit @d, @tags.count_before(:d, start), @tags.count_before(:d, end))
+  Lanes { tags: @tags.cut(start, end), a, b, c, d }
+}
+
+// Rotating the range to the end is about three times as fast as splitting off the later items and
+// putting them back, since they need no second list.
+fn cut_lane<T: Owned>(edit lane: List<T>, start: Size, end: Size) -> List<T> {
+  if start == end { return [] }
+  lane[start..].rotate_left(end - start)
+  lane.split_off(lane.size - (end - start))
+}
+
+// Puts another sequence's items at a position, and moves the later ones up. The position may be the
+// size.
+pub fn Lanes.paste(edit self, position: Int, take piece: Lanes<A, B, C, D>) {
+  require 0 <= position <= @size()
+
+  Lanes { tags, a, b, c, d } = take piece
+  paste_lane(edit @a, @tags.count_before(:a, position), a)
+  paste_lane(edit @b, @tags.count_before(:b, position), b)
+  paste_lane(edit @c, @tags.count_before(:c, position), c)
+  paste_lane(edit @d, @tags.count_before(:d, position), d)
+  @tags.paste(position, tags)
+}
+
+fn paste_lane<T: Owned>(edit lane: List<T>, index: Size, take items: List<T>) {
+  lane.replace_range(index, index, items)
 }
 
 // Lends a whole lane, in the sequence's order. If the sequence can be changed then so can these

@@ -9,7 +9,14 @@ pub type SampleItem = Item<Int, Text, Int, List<Int>>
 // Each step repeats, since single items would seldom fill a block of tags. A place is taken modulo
 // the size.
 pub type Repeats = Int where 1 <= it <= 100
-pub type Step = push(Kind, Repeats) | insert(Kind, u16, Repeats) | remove(u16, Repeats)
+
+pub type Step =
+  | push(Kind, Repeats)
+  | insert(Kind, u16, Repeats)
+  | remove(u16, Repeats)
+  | move_range(u16, Repeats, u16)
+  | keep_range(u16, u16)
+
 pub type Steps = List<Step> where it.size <= 12
 
 pub fn item_of(kind: Kind, serial: Int) -> SampleItem {
@@ -22,6 +29,11 @@ pub fn item_of(kind: Kind, serial: Int) -> SampleItem {
 }
 
 pub fn is_of(item: SampleItem, kind: Kind) -> Bool { item.name == kind.name }
+
+pub fn range_in(size: Int, place: u16, length: Int) -> (Int, Int) {
+  start = Int(place) % (size + 1)
+  (start, min(start + length, size))
+}
 
 // Every item is different, so two that changed places would be noticed.
 pub fn run(steps: Steps) -> (Sample, List<SampleItem>) {
@@ -42,6 +54,23 @@ pub fn run(steps: Steps) -> (Sample, List<SampleItem>) {
       :remove(place, repeats) => for _ in 0..min(repeats, model.size) {
         position = Int(place) % model.size
         expect lanes.remove(position) == model.remove(position)
+      }
+      :move_range(place, length, target) => {
+        (start, end) = range_in(model.size, place, length)
+        piece = lanes.cut(start, end)
+        items = copy model[start..end]
+        model.remove_range(start, end)
+        expect piece.to_list() == items and lanes.to_list() == model
+
+        position = Int(target) % (model.size + 1)
+        lanes.paste(position, piece)
+        model = model[..position] + items + model[position..]
+      }
+      // The later steps and the test then use a sequence that a cut returned.
+      :keep_range(place, length) => {
+        (start, end) = range_in(model.size, place, length)
+        lanes = lanes.cut(start, end)
+        model = copy model[start..end]
       }
     }
   }

@@ -4,14 +4,25 @@ import sim
 import tasks
 import ./model { Sample, item_of }
 
-type Call = insert | remove | count_before | latest_before | latest_item_before
+type Call =
+  | insert
+  | remove
+  | count_before
+  | latest_before
+  | latest_item_before
+  | paste
+  | paste_nothing
 
 // Sizes on each side of a block's edge. Past the size, the last block has spare tags that read as
 // `:a`, so a call that wasn't stopped could find something there.
-const sizes = [0, 1, 5, 63, 64, 65]
+const sizes = [0, 1, 5, 7, 63, 64, 65]
+
+fn sample_of(size: Int) -> Sample {
+  Sample.of(List.filled_by(size, n => item_of(Kind.all[n % 4], n)))
+}
 
 fn make_call(call: Call, kind: Kind, size: Int, position: Int) {
-  var lanes = Sample.of(List.filled_by(size, n => item_of(Kind.all[n % 4], n)))
+  var lanes = sample_of(size)
   match call {
     :insert => lanes.insert(position, item_of(kind, -1))
     :remove => _ = lanes.remove(position)
@@ -23,11 +34,21 @@ fn make_call(call: Call, kind: Kind, size: Int, position: Int) {
       :c => _ = lanes.latest_c_before(position)
       :d => _ = lanes.latest_d_before(position)
     }
+    :paste => lanes.paste(position, Sample.of([item_of(kind, -1)]))
+    :paste_nothing => lanes.paste(position, Sample.new())
   }
 }
 
 fn last_position(call: Call, size: Int) -> Int {
   if call == :remove { size - 1 } else { size }
+}
+
+fn expect_refused(call: fn()) {
+  expect tasks.isolated(() => call()) fails tasks.StopReport { reason: :panic, .. }
+
+  // A `require` blames its caller, so this is the call's own, and not a guard partway through it.
+  stop = runtime.last_stop() else panic("no report of the panic")
+  expect stop.kind == "Requires" and stop.file.ends_with("out_of_range.tests")
 }
 
 test "a position out of range panics before the call starts" {
@@ -37,16 +58,7 @@ test "a position out of range panics before the call starts" {
   last = last_position(call, size)
   outside = [Int.min_value(), -64, -1, last + 1, last + 2, last + 64, Int.max_value()]
   sim.allow_panics(outside.size)
-  for position in outside {
-    expect tasks.isolated(() => make_call(call, kind, size, position)) fails tasks.StopReport {
-      reason: :panic,
-      ..,
-    }
-
-    // A `require` blames its caller, so this is the call's own, and not a guard partway through it.
-    stop = try runtime.last_stop()
-    expect stop.kind == "Requires" and stop.file.ends_with("out_of_range.tests")
-  }
+  for position in outside { expect_refused(() => make_call(call, kind, size, position)) }
 }
 
 test "a position in range doesn't panic" {
@@ -56,4 +68,26 @@ test "a position in range doesn't panic" {
   for position in 0..=last_position(call, size) {
     expect tasks.isolated(() => make_call(call, kind, size, position)) succeeds
   }
+}
+
+fn edit_range(size: Int, start: Int, end: Int) {
+  var lanes = sample_of(size)
+  lanes.cut(start, end)
+}
+
+test "a range that's backward or outside the sequence panics before the call starts" {
+  size = each(sizes)
+  (start, end) = each(
+    (4, 3),
+    (size, size - 1),
+    (-1, 2),
+    (-1, -1),
+    (5, size + 1),
+    (size + 1, size + 1),
+    (0, Int.max_value()),
+    (Int.min_value(), size),
+  )
+
+  sim.allow_panics(1)
+  expect_refused(() => edit_range(size, start, end))
 }

@@ -1,6 +1,7 @@
 // Items that can't be copied. Each reports when it's dropped, so these tests also notice one that's
 // lost, or dropped twice.
 import mixed { Item, Kind, Lanes, WrongLength }
+import ./model { range_in }
 
 port Bin {
   discard(number: Int)
@@ -63,7 +64,7 @@ fn offer(edit lanes: Tickets, kind: Kind, numbers: [Int]) -> List<Ticket> {
 }
 
 // A place is taken modulo the size.
-type Edit = push(Kind) | insert(Kind, u8) | remove(u8)
+type Edit = push(Kind) | insert(Kind, u8) | remove(u8) | move_range(u8, u8, u8)
 
 test "edits move each ticket, and drop none" (kinds: List<Kind>, edits: List<Edit>) {
   var model = stubs_for(kinds), issued = kinds.size, removed_numbers = List<Int>()
@@ -87,6 +88,17 @@ test "edits move each ticket, and drop none" (kinds: List<Kind>, edits: List<Edi
         expect stub_of(removed) == model.remove(position)
         expect Bin.numbers == removed_numbers
         removed_numbers.push(stub_of(removed).number)
+      }
+      :move_range(place, length, target) => {
+        (start, end) = range_in(model.size, place, length)
+        piece = lanes.cut(start, end)
+        stubs = copy model[start..end]
+        model.remove_range(start, end)
+        expect read_each(piece) == stubs and read_each(lanes) == model
+
+        position = Int(target) % (model.size + 1)
+        lanes.paste(position, piece)
+        model = model[..position] + stubs + model[position..]
       }
     }
 

@@ -1,0 +1,96 @@
+// Edits of many items at once. model.tests also makes them among its generated steps, so the other
+// files try every call on their results.
+import mixed { Kind, Lanes, Location }
+import ./model { Sample, Steps, range_in, run }
+import ./shapes/plain { Numbers, numbered }
+
+// In these, "a1" is an item of the first kind with the value 1.
+fn sequence(text: Str) -> Numbers {
+  Numbers.of(
+    text.words().map(
+      word => numbered(
+        Kind.from_name(word[..1]) else panic("no such kind"),
+        word[1..].to_int() else panic("no number"),
+      )
+    )
+  )
+}
+
+fn example() -> Numbers { sequence("a1 b2 b3 a4 c5 a6 b7") }
+
+fn batches_of(lanes: Numbers) -> Text {
+  lanes.batches()
+    .map(batch => {
+      (:a(values) | :b(values) | :c(values) | :d(values)) = batch.items
+      "{batch.items.kind().name}{values}"
+    })
+    .join(" ")
+}
+
+test "a cut leaves two sequences that can be read at once" {
+  var lanes = example()
+  piece = lanes.cut(1, 4)
+  expect piece == sequence("b2 b3 a4") and lanes == sequence("a1 c5 a6 b7")
+  expect lanes.lane_a() == [1, 6]
+  expect lanes.locate(2) == Location { position: 2, kind: :a, index: 1 }
+  expect lanes.latest_b_before(3) is none
+  expect piece.position_of(:a, 0) == 2
+  lanes.paste(1, piece)
+  expect lanes == example()
+}
+
+test "pasted items join their neighbors' batches" {
+  var lanes = example()
+  lanes.paste(1, sequence("a8 b9"))
+  expect lanes == sequence("a1 a8 b9 b2 b3 a4 c5 a6 b7")
+  expect batches_of(lanes) == "a[1, 8] b[9, 2, 3] a[4] c[5] a[6] b[7]"
+}
+
+test "pasting at the size joins two sequences" {
+  var lanes = example()
+  lanes.paste(7, sequence("a8 b9"))
+  expect lanes == sequence("a1 b2 b3 a4 c5 a6 b7 a8 b9")
+}
+
+test "an empty cut or paste changes nothing" {
+  var lanes = example()
+  expect lanes.cut(3, 3) == Numbers.new() and lanes == example()
+  expect lanes.cut(7, 7) == Numbers.new() and lanes == example()
+  lanes.paste(2, Numbers.new())
+  expect lanes == example()
+}
+
+test "cutting everything leaves a new sequence" {
+  var lanes = example()
+  expect lanes.cut(0, 7) == example()
+  expect lanes == Numbers.new()
+}
+
+test "a sequence can be pasted into itself" {
+  var lanes = Lanes<Int, Text, Int>.of([:a(1), :b("x"), :c(2)])
+  lanes.paste(1, lanes)
+  expect lanes.to_list() == [:a(1), :a(1), :b("x"), :c(2), :b("x"), :c(2)]
+}
+
+test "pasting a cut back gives the first sequence" (steps: Steps, place: u16, length: u8) {
+  (first, model) = run(steps)
+  (start, end) = range_in(model.size, place, length)
+  var lanes = copy first
+  piece = lanes.cut(start, end)
+  expect piece == Sample.of(model[start..end])
+  expect lanes == Sample.of(model[..start] + model[end..])
+  lanes.paste(start, piece)
+  expect lanes == first
+}
+
+test "a cut from a million items, across sections of tags, can be pasted back" {
+  set_time_limit(120s)
+  first = Lanes<Int, Int>.of(List.filled_by(1_000_000, n => if n % 3 == 0 { :a(n) } else { :b(n) }))
+  var lanes = copy first
+  piece = lanes.cut(65_530, 200_001)
+  expect piece.size() == 134_471 and piece.count(:a) == 44_823
+  expect lanes.size() == 865_529 and lanes.get(65_530) is some(:a(200_001))
+  expect lanes.locate(65_530) == Location { position: 65_530, kind: :a, index: 21_844 }
+  lanes.paste(65_530, piece)
+  expect lanes == first and Set.of([first]).has(lanes)
+}
