@@ -288,6 +288,20 @@ fn paste_lane<T: Owned>(edit lane: List<T>, index: Size, take items: List<T>) {
   lane.replace_range(index, index, items)
 }
 
+// Puts another sequence's items in place of those in `start..end`, and returns the old ones.
+pub fn Lanes.splice(
+  edit self,
+  start: Int,
+  end: Int,
+  take piece: Lanes<A, B, C, D>,
+) -> ignorable Lanes<A, B, C, D> {
+  require 0 <= start <= end <= @size()
+
+  replaced = @cut(start, end)
+  @paste(start, piece)
+  replaced
+}
+
 // Lends a whole lane, in the sequence's order. If the sequence can be changed then so can these
 // items, but their number can't. The other three work the same way.
 pub fn Lanes.lane_a(self) -> edit [A] { @a[..] }

@@ -1,6 +1,6 @@
 // Edits of many items at once. model.tests also makes them among its generated steps, so the other
 // files try every call on their results.
-import mixed { Kind, Lanes, Location }
+import mixed { Kind, Lanes, Location, WrongLength }
 import ./model { Sample, Steps, range_in, run }
 import ./shapes/plain { Numbers, numbered }
 
@@ -50,6 +50,15 @@ test "pasting at the size joins two sequences" {
   var lanes = example()
   lanes.paste(7, sequence("a8 b9"))
   expect lanes == sequence("a1 b2 b3 a4 c5 a6 b7 a8 b9")
+}
+
+test "a splice returns the old items, and changes the lanes' lengths" {
+  var lanes = example()
+  expect lanes.splice(3, 6, sequence("b8")) == sequence("a4 c5 a6")
+  expect lanes == sequence("a1 b2 b3 b8 b7")
+  expect batches_of(lanes) == "a[1] b[2, 3, 8, 7]"
+  expect lanes.replace_a([10, 40, 60]) fails WrongLength { expected: 1, given: 3, .. }
+  expect lanes.replace_a([10]) == [1]
 }
 
 test "an empty cut or paste changes nothing" {

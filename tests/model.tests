@@ -16,6 +16,7 @@ pub type Step =
   | remove(u16, Repeats)
   | move_range(u16, Repeats, u16)
   | keep_range(u16, u16)
+  | splice(u16, u8, List<Kind>)
 
 pub type Steps = List<Step> where it.size <= 12
 
@@ -71,6 +72,13 @@ pub fn run(steps: Steps) -> (Sample, List<SampleItem>) {
         (start, end) = range_in(model.size, place, length)
         lanes = lanes.cut(start, end)
         model = copy model[start..end]
+      }
+      :splice(place, length, kinds) => {
+        (start, end) = range_in(model.size, place, length)
+        items = List.filled_by(kinds.size, n => item_of(kinds[n], serial + 1 + n))
+        serial += items.size
+        expect lanes.splice(start, end, Sample.of(items)).to_list() == model[start..end]
+        model = model[..start] + items + model[end..]
       }
     }
   }

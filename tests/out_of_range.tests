@@ -70,12 +70,19 @@ test "a position in range doesn't panic" {
   }
 }
 
-fn edit_range(size: Int, start: Int, end: Int) {
+type RangeCall = cut | splice | splice_nothing
+
+fn edit_range(call: RangeCall, size: Int, start: Int, end: Int) {
   var lanes = sample_of(size)
-  lanes.cut(start, end)
+  match call {
+    :cut => lanes.cut(start, end)
+    :splice => lanes.splice(start, end, sample_of(2))
+    :splice_nothing => lanes.splice(start, end, Sample.new())
+  }
 }
 
 test "a range that's backward or outside the sequence panics before the call starts" {
+  call = each(RangeCall.all)
   size = each(sizes)
   (start, end) = each(
     (4, 3),
@@ -89,5 +96,5 @@ test "a range that's backward or outside the sequence panics before the call sta
   )
 
   sim.allow_panics(1)
-  expect_refused(() => edit_range(size, start, end))
+  expect_refused(() => edit_range(call, size, start, end))
 }

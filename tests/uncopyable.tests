@@ -64,7 +64,12 @@ fn offer(edit lanes: Tickets, kind: Kind, numbers: [Int]) -> List<Ticket> {
 }
 
 // A place is taken modulo the size.
-type Edit = push(Kind) | insert(Kind, u8) | remove(u8) | move_range(u8, u8, u8)
+type Edit =
+  | push(Kind)
+  | insert(Kind, u8)
+  | remove(u8)
+  | move_range(u8, u8, u8)
+  | splice(u8, u8, List<Kind>)
 
 test "edits move each ticket, and drop none" (kinds: List<Kind>, edits: List<Edit>) {
   var model = stubs_for(kinds), issued = kinds.size, removed_numbers = List<Int>()
@@ -99,6 +104,16 @@ test "edits move each ticket, and drop none" (kinds: List<Kind>, edits: List<Edi
         position = Int(target) % (model.size + 1)
         lanes.paste(position, piece)
         model = model[..position] + stubs + model[position..]
+      }
+      :splice(place, length, new_kinds) => {
+        (start, end) = range_in(model.size, place, length)
+        stubs = List.filled_by(new_kinds.size, n => Stub { kind: new_kinds[n], number: issued + n })
+        issued += stubs.size
+        var replaced = lanes.splice(start, end, tickets_for(stubs))
+        expect read_each(replaced) == model[start..end]
+        expect Bin.numbers == removed_numbers
+        model = model[..start] + stubs + model[end..]
+        while not replaced.is_empty() { removed_numbers.push(stub_of(replaced.remove(0)).number) }
       }
     }
 
