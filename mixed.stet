@@ -302,6 +302,47 @@ pub fn Lanes.splice(
   replaced
 }
 
+// Keeps a lane's items that pass a test, and takes out and returns the others, in order. The test
+// is asked once about each, first to last, before anything changes. The other three work the same
+// way.
+pub fn Lanes.filter_a(edit self, keep: fn(A) -> Bool) -> ignorable List<A> {
+  filter_lane(edit @tags, edit @a, :a, @a.map(keep))
+}
+
+pub fn Lanes.filter_b(edit self, keep: fn(B) -> Bool) -> ignorable List<B> {
+  filter_lane(edit @tags, edit @b, :b, @b.map(keep))
+}
+
+pub fn Lanes.filter_c(edit self, keep: fn(C) -> Bool) -> ignorable List<C> {
+  filter_lane(edit @tags, edit @c, :c, @c.map(keep))
+}
+
+pub fn Lanes.filter_d(edit self, keep: fn(D) -> Bool) -> ignorable List<D> {
+  filter_lane(edit @tags, edit @d, :d, @d.map(keep))
+}
+
+// `passed` has the test's answer for each of the lane's items.
+fn filter_lane<T: Owned>(
+  edit tags: Tags,
+  edit lane: List<T>,
+  kind: Kind,
+  passed: [Bool],
+) -> List<T> {
+  var removed = List<T>()
+  removed_count = passed.count(passes => not passes)
+  if removed_count == 0 { return removed }
+
+  tags = tags.filtered(kind, passed)
+  items = lane.take()
+  lane.reserve(items.size - removed_count)
+  removed.reserve(removed_count)
+  for index, item in take items {
+    if passed[index] { lane.push(item) } else { removed.push(item) }
+  }
+
+  removed
+}
+
 // Lends a whole lane, in the sequence's order. If the sequence can be changed then so can these
 // items, but their number can't. The other three work the same way.
 pub fn Lanes.lane_a(self) -> edit [A] { @a[..] }

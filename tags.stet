@@ -287,6 +287,28 @@ pub fn Tags.paste(edit self, position: Int, piece: Tags) {
   @extend(later, 0, later.size)
 }
 
+// Leaves out the nth tag of this kind unless `passed[n]` is true.
+pub fn Tags.filtered(self, kind: Kind, passed: [Bool]) -> Tags {
+  var kept = Tags.new(), start = 0
+  for index, passes in passed {
+    if passes { continue }
+    position = @position_from(start, kind, index)
+    kept.extend(self, start, position)
+    start = position + 1
+  }
+
+  kept.extend(self, start, @size)
+  kept
+}
+
+// Does what `position_of` does, for a tag at or after `start`. It steps through the blocks, because
+// a search for each tag would make a filter take more than linear time.
+inline fn Tags.position_from(self, start: Int, kind: Kind, index: Int) -> Int {
+  var number = start / width
+  while number + 1 < @counts.size and @counts.before(kind, number + 1) <= index { number += 1 }
+  number * width + @blocks[number].offset_of(kind, index - @counts.before(kind, number))
+}
+
 fn Tags.slice(self, start: Int, end: Int) -> Tags {
   require 0 <= start <= end <= @size
 

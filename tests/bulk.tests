@@ -1,7 +1,7 @@
 // Edits of many items at once. model.tests also makes them among its generated steps, so the other
 // files try every call on their results.
 import mixed { Kind, Lanes, Location, WrongLength }
-import ./model { Sample, Steps, range_in, run }
+import ./model { Sample, SampleItem, Steps, filter_items, is_of, range_in, run }
 import ./shapes/plain { Numbers, numbered }
 
 // In these, "a1" is an item of the first kind with the value 1.
@@ -102,4 +102,58 @@ test "a cut from a million items, across sections of tags, can be pasted back" {
   expect lanes.locate(65_530) == Location { position: 65_530, kind: :a, index: 21_844 }
   lanes.paste(65_530, piece)
   expect lanes == first and Set.of([first]).has(lanes)
+}
+
+test "a filter asks about its lane in order, and returns the items that fail" {
+  var lanes = example(), asked = List<Int>()
+  removed = lanes.filter_a(value => {
+    asked.push(value)
+    value % 2 == 1
+  })
+
+  expect asked == [1, 4, 6] and removed == [4, 6]
+  expect lanes == sequence("a1 b2 b3 c5 b7")
+}
+
+test "filtering out what's between two batches joins them" {
+  var lanes = example()
+  expect lanes.filter_c(_ => false) == [5]
+  expect batches_of(lanes) == "a[1] b[2, 3] a[4, 6] b[7]"
+}
+
+test "a filter of an empty or an unused lane asks nothing, and changes nothing" {
+  var lanes = example()
+  expect lanes.filter_d(_ => panic("asked")) == [] and lanes == example()
+
+  var three = Lanes<Int, Text, Int>.of([:c(1), :b("x"), :c(2)])
+  expect three.filter_d(_ => panic("asked")).is_empty()
+  expect three.filter_c(value => value == 2) == [1] and three.to_list() == [:b("x"), :c(2)]
+}
+
+// The answers don't depend on the item, so asking twice or out of turn would change them.
+test "a filter follows each answer, and leaves the other lanes alone" (
+  steps: Steps,
+  kind: Kind,
+  pattern: u64,
+) {
+  (start, model) = run(steps)
+  answers = List.filled_by(model.size, turn => ((pattern >> (turn % 64)) & 1) == 1)
+  var lanes = copy start, asked = List<SampleItem>()
+  removed = filter_items(edit lanes, kind, item => {
+    asked.push(item)
+    answers[asked.size - 1]
+  })
+
+  expect asked == model.filter(item => is_of(item, kind))
+  var failed = List<SampleItem>()
+  for turn, item in asked {
+    if not answers[turn] { failed.push(item) }
+  }
+
+  expect removed == failed
+  expect lanes == Sample.of(model.filter(item => not failed.has(item)))
+  expect kind == :a or lanes.lane_a() == start.lane_a()
+  expect kind == :b or lanes.lane_b() == start.lane_b()
+  expect kind == :c or lanes.lane_c() == start.lane_c()
+  expect kind == :d or lanes.lane_d() == start.lane_d()
 }

@@ -17,6 +17,7 @@ pub type Step =
   | move_range(u16, Repeats, u16)
   | keep_range(u16, u16)
   | splice(u16, u8, List<Kind>)
+  | filter(Kind, u16)
 
 pub type Steps = List<Step> where it.size <= 12
 
@@ -34,6 +35,30 @@ pub fn is_of(item: SampleItem, kind: Kind) -> Bool { item.name == kind.name }
 pub fn range_in(size: Int, place: u16, length: Int) -> (Int, Int) {
   start = Int(place) % (size + 1)
   (start, min(start + length, size))
+}
+
+// Each bit of the pattern decides for one serial number in 16.
+pub fn passes(item: SampleItem, pattern: u16) -> Bool {
+  serial = match item {
+    :a(value) | :c(value) => value
+    :b(text) => text.to_int() else panic("not a serial number")
+    :d(values) => values[0]
+  }
+
+  ((pattern >> (serial % 16)) & 1) == 1
+}
+
+pub fn filter_items(
+  edit lanes: Sample,
+  kind: Kind,
+  keep: fn(SampleItem) -> Bool,
+) -> List<SampleItem> {
+  match kind {
+    :a => lanes.filter_a(value => keep(:a(value))).map(value => SampleItem.a(value))
+    :b => lanes.filter_b(value => keep(:b(value))).map(value => SampleItem.b(value))
+    :c => lanes.filter_c(value => keep(:c(value))).map(value => SampleItem.c(value))
+    :d => lanes.filter_d(value => keep(:d(value))).map(value => SampleItem.d(value))
+  }
 }
 
 // Every item is different, so two that changed places would be noticed.
@@ -79,6 +104,12 @@ pub fn run(steps: Steps) -> (Sample, List<SampleItem>) {
         serial += items.size
         expect lanes.splice(start, end, Sample.of(items)).to_list() == model[start..end]
         model = model[..start] + items + model[end..]
+      }
+      :filter(kind, pattern) => {
+        stays = model.filter(item => not is_of(item, kind) or passes(item, pattern))
+        leaves = model.filter(item => is_of(item, kind) and not passes(item, pattern))
+        expect filter_items(edit lanes, kind, item => passes(item, pattern)) == leaves
+        model = stays
       }
     }
   }

@@ -63,6 +63,18 @@ fn offer(edit lanes: Tickets, kind: Kind, numbers: [Int]) -> List<Ticket> {
   }
 }
 
+fn filter_tickets(edit lanes: Tickets, kind: Kind, keep: fn(Int) -> Bool) -> List<Ticket> {
+  match kind {
+    :a => lanes.filter_a(ticket => keep(ticket.number))
+    :b => lanes.filter_b(ticket => keep(ticket.number))
+    :c => lanes.filter_c(ticket => keep(ticket.number))
+    :d => lanes.filter_d(ticket => keep(ticket.number))
+  }
+}
+
+// Each bit of the pattern decides for one number in 8.
+fn passes(number: Int, pattern: u8) -> Bool { ((pattern >> (number % 8)) & 1) == 1 }
+
 // A place is taken modulo the size.
 type Edit =
   | push(Kind)
@@ -70,6 +82,7 @@ type Edit =
   | remove(u8)
   | move_range(u8, u8, u8)
   | splice(u8, u8, List<Kind>)
+  | filter(Kind, u8)
 
 test "edits move each ticket, and drop none" (kinds: List<Kind>, edits: List<Edit>) {
   var model = stubs_for(kinds), issued = kinds.size, removed_numbers = List<Int>()
@@ -115,6 +128,14 @@ test "edits move each ticket, and drop none" (kinds: List<Kind>, edits: List<Edi
         model = model[..start] + stubs + model[end..]
         while not replaced.is_empty() { removed_numbers.push(stub_of(replaced.remove(0)).number) }
       }
+      :filter(kind, pattern) => {
+        leaving = model.filter(stub => stub.kind == kind and not passes(stub.number, pattern))
+        removed = filter_tickets(edit lanes, kind, number => passes(number, pattern))
+        expect removed.map(ticket => Stub { kind, number: ticket.number }) == leaving
+        expect Bin.numbers == removed_numbers
+        model.retain(stub => not leaving.has(stub))
+        for ticket in take removed { removed_numbers.push(ticket.number) }
+      }
     }
 
     expect read_each(lanes) == model
@@ -123,6 +144,29 @@ test "edits move each ticket, and drop none" (kinds: List<Kind>, edits: List<Edi
 
   _ = take lanes
   expect Bin.numbers.sorted() == List.filled_by(issued, number => number)
+}
+
+test "a cut, a paste and a filter drop nothing, and each ticket is dropped once in the end" {
+  var lanes = Lanes<Ticket, Ticket>.of([
+    :a(Ticket { number: 1 }),
+    :b(Ticket { number: 2 }),
+    :a(Ticket { number: 3 }),
+    :b(Ticket { number: 4 }),
+  ])
+
+  piece = lanes.cut(0, 2)
+  lanes.paste(lanes.size(), piece)
+  removed = lanes.filter_a(ticket => ticket.number == 1)
+  expect removed.map(ticket => ticket.number) == [3]
+  expect lanes.size() == 3
+  expect lanes.get(0) is some(:b(first)) and first.number == 4
+  expect lanes.get(1) is some(:a(second)) and second.number == 1
+  expect lanes.get(2) is some(:b(third)) and third.number == 2
+  expect Bin.numbers == []
+
+  _ = take lanes
+  _ = take removed
+  expect Bin.numbers.sorted() == [1, 2, 3, 4]
 }
 
 test "batches lend every ticket in order, and drop none" (kinds: List<Kind>) {
