@@ -126,6 +126,58 @@ fn try_shape(edit rng: Rng, shape: Shape) {
   }
 
   compare("removals", lanes, model)
+  try_ranges(edit rng, edit lanes, edit model)
+  compare("cuts, pastes and splices", lanes, model)
+  try_filters(edit rng, edit lanes, edit model)
+  compare("filters", lanes, model)
+}
+
+// Moves a range that starts at each place. Every other one replaces some items where it lands.
+fn try_ranges(edit rng: Rng, edit lanes: Numbers, edit model: List<Numbered>) {
+  for round, place in places(edit rng, model.size) {
+    start = min(place, model.size)
+    end = start + rng.below(model.size - start + 1)
+    piece = lanes.cut(start, end)
+    items = copy model[start..end]
+    model.remove_range(start, end)
+    if piece != Numbers.of(items) {
+      fail Mismatch { stage: "cuts", wrong: ["cut({start}, {end})"] }
+    }
+
+    position = rng.below(model.size + 1)
+    var replaced_end = position
+    if round % 2 == 0 {
+      lanes.paste(position, piece)
+    } else {
+      replaced_end = min(position + rng.below(200), model.size)
+      replaced = lanes.splice(position, replaced_end, piece)
+      if replaced != Numbers.of(copy model[position..replaced_end]) {
+        fail Mismatch { stage: "splices", wrong: ["splice({position}, {replaced_end})"] }
+      }
+    }
+
+    model.replace_range(position, replaced_end, items)
+  }
+}
+
+// The lanes lose all their items, half, a few, or ones that are about a section apart.
+fn try_filters(edit rng: Rng, edit lanes: Numbers, edit model: List<Numbered>) {
+  for kind in Kind.all {
+    gap = [1, 2, 100, section + 1][rng.below(4)]
+    removed = match kind {
+      :a => lanes.filter_a(value => value % gap != 0)
+      :b => lanes.filter_b(value => value % gap != 0)
+      :c => lanes.filter_c(value => value % gap != 0)
+      :d => lanes.filter_d(value => value % gap != 0)
+    }
+
+    failing = model.filter(item => item.kind() == kind and value_of(item) % gap == 0)
+    if removed != failing.map(value_of) {
+      fail Mismatch { stage: "filters", wrong: ["lane {kind}, with a gap of {gap}"] }
+    }
+
+    model.retain(item => item.kind() != kind or value_of(item) % gap != 0)
+  }
 }
 
 fn main() -> u8 {
