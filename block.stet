@@ -61,8 +61,17 @@ internal fn Block.set_spare(edit self, offset: Offset, kind: Kind) {
 }
 
 // Copies the tags `start..end` of another block over ones that are still `:a`, from `offset` on.
-pub fn Block.copy_to_spare(edit self, offset: Offset, source: Block, start: Offset, end: Int) {
-  require start < end <= width
+internal fn Block.copy_to_spare(edit self, offset: Offset, source: Block, start: Offset, end: Int) {
+  proved require start < end <= width and offset + end - start <= width
+  proved require every i in offset..width { @get(i) == :a }
+  claim every i in 0..width {
+    @get(i)
+      == if offset <= i < offset + end - start {
+        source.get(start + i - offset)
+      } else {
+        (old self).get(i)
+      }
+  }
 
   @low |= bits_between(source.low, start, end - 1) <<% offset
   @high |= bits_between(source.high, start, end - 1) <<% offset
@@ -70,6 +79,10 @@ pub fn Block.copy_to_spare(edit self, offset: Offset, source: Block, start: Offs
 
 // Makes the tags from `offset` on spare.
 pub fn Block.clear_from(edit self, offset: Offset) {
+  claim every i in 0..width {
+    @get(i) == if i < offset { (old self).get(i) } else { :a }
+  }
+
   @low &= bits_below(offset)
   @high &= bits_below(offset)
 }

@@ -270,6 +270,8 @@ pub fn Tags.remove(edit self, position: Int) {
 // blocks.
 pub fn Tags.cut(edit self, start: Int, end: Int) -> Tags {
   require 0 <= start <= end <= @size
+  spec was = (old self).kinds()
+  claim result.kinds() == was[start..end] and @kinds() == was[..start] + was[end..]
 
   piece = @slice(start, end)
   later = @slice(end, @size)
@@ -280,6 +282,8 @@ pub fn Tags.cut(edit self, start: Int, end: Int) -> Tags {
 
 pub fn Tags.paste(edit self, position: Int, piece: Tags) {
   require 0 <= position <= @size
+  spec was = (old self).kinds()
+  claim @kinds() == was[..position] + piece.kinds() + was[position..]
 
   later = @slice(position, @size)
   @truncate(position)
@@ -289,14 +293,24 @@ pub fn Tags.paste(edit self, position: Int, piece: Tags) {
 
 // Leaves out the nth tag of this kind unless `passed[n]` is true.
 pub fn Tags.filtered(self, kind: Kind, passed: [Bool]) -> Tags {
+  require passed.size == @count_before(kind, @size)
+  claim result.kinds() == left_by_filter(@kinds(), kind, passed, @size)
+
   var kept = Tags.new(), start = 0
   for index, passes in passed {
+    // The tags before `start` have been dealt with, and those of this kind since then all passed.
+    invariant 0 <= start <= @size and @kinds()[..start].count_of(kind) <= index
+    invariant every i in @kinds()[..start].count_of(kind)..index { passed[i] }
+    invariant kept.kinds() == left_by_filter(@kinds(), kind, passed, start)
+
     if passes { continue }
     position = @position_from(start, kind, index)
+    proof passing_tags_stay(@kinds(), kind, passed, start, position)
     kept.extend(self, start, position)
     start = position + 1
   }
 
+  proof passing_tags_stay(@kinds(), kind, passed, start, @size)
   kept.extend(self, start, @size)
   kept
 }
@@ -304,13 +318,33 @@ pub fn Tags.filtered(self, kind: Kind, passed: [Bool]) -> Tags {
 // Does what `position_of` does, for a tag at or after `start`. It steps through the blocks, because
 // a search for each tag would make a filter take more than linear time.
 inline fn Tags.position_from(self, start: Int, kind: Kind, index: Int) -> Int {
+  proved require 0 <= start <= @size
+  proved require @kinds()[..start].count_of(kind) <= index < @kinds().count_of(kind)
+  claim start <= result < @size and @kinds()[result] == kind
+  claim @kinds()[..result].count_of(kind) == index
+
   var number = start / width
-  while number + 1 < @counts.size and @counts.before(kind, number + 1) <= index { number += 1 }
-  number * width + @blocks[number].offset_of(kind, index - @counts.before(kind, number))
+  proof counts_grow(@kinds(), kind, number * width, start)
+  while number + 1 < @counts.size and @counts.before(kind, number + 1) <= index {
+    invariant 0 <= number < @counts.size and @counts.of(kind)[number] <= index
+
+    number += 1
+  }
+
+  block = @blocks[number]
+  proof count_within(block, number, @kinds(), kind, min(width, @size - number * width))
+  offset = block.offset_of(kind, index - @counts.before(kind, number))
+  proof found_within(block, number, @kinds(), kind, offset)
+  proof if number * width + offset < start {
+    counts_grow(@kinds(), kind, number * width + offset + 1, start)
+  }
+
+  number * width + offset
 }
 
 fn Tags.slice(self, start: Int, end: Int) -> Tags {
   require 0 <= start <= end <= @size
+  claim result.kinds() == @kinds()[start..end]
 
   var tags = Tags.new()
   tags.extend(self, start, end)
@@ -320,12 +354,17 @@ fn Tags.slice(self, start: Int, end: Int) -> Tags {
 // Adds a copy of the source's tags in `start..end`.
 fn Tags.extend(edit self, source: Tags, start: Int, end: Int) {
   require 0 <= start <= end <= source.size
+  claim @kinds() == (old self).kinds() + source.kinds()[start..end]
 
   var at = start
   while at < end {
+    invariant start <= at <= end and @kinds() == (old self).kinds() + source.kinds()[start..at]
+
     // Go as far as the next edge of a block, on either side.
     offset = at % width
     count = min(end - at, width - max(offset, @size % width))
+    prove source.blocks[at / width].kinds()[offset..offset + count]
+      == source.kinds()[at..at + count]
     @push_from(source.blocks[at / width], offset, offset + count)
     at += count
   }
@@ -333,18 +372,39 @@ fn Tags.extend(edit self, source: Tags, start: Int, end: Int) {
 
 // Adds a block's tags in `start..end`, which have to fit in the last block.
 inline fn Tags.push_from(edit self, source: Block, start: Offset, end: Int) {
+  proved require start < end <= width and @size % width + end - start <= width
+  claim @kinds() == (old self).kinds() + source.kinds()[start..end]
+
+  spec now = @kinds() + source.kinds()[start..end]
+  proof counts_still_hold(@counts, @kinds(), now)
   @blocks[@size / width].copy_to_spare(@size % width, source, start, end)
+  prove holds(@blocks[@size / width], @size / width, now)
+  prove blocks_hold(@blocks, now)
   @size += end - start
+  proof read_back(@blocks, now)
   if @size % width == 0 { add_block(edit @blocks, edit @counts) }
+  proof read_back(@blocks, now)
 }
 
 // Keeps the first `size` tags.
 fn Tags.truncate(edit self, size: Size) {
   require size <= @size
+  claim @kinds() == (old self).kinds()[..size]
 
+  spec was = @kinds()
+  spec now = was[..size]
   @size = size
   last = size / width
   @blocks.truncate(last + 1)
   @blocks[last].clear_from(size % width)
-  while @counts.size > last + 1 { @counts.pop() }
+  prove holds(@blocks[last], last, now)
+  prove blocks_hold(@blocks, now)
+  while @counts.size > last + 1 {
+    invariant @counts.size > last and counts_hold(@counts, was)
+
+    @counts.pop()
+  }
+
+  proof counts_still_hold(@counts, was, now)
+  proof read_back(@blocks, now)
 }

@@ -217,3 +217,33 @@ pub proof fn Tags.stored_one_way(self, other: Tags) {
 
   @counts.stored_one_way(other.counts)
 }
+
+// Whether a filter keeps the tag at a position, given its answers for each tag of one kind.
+pub spec fn stays(kinds: [Kind], kind: Kind, passed: [Bool], position: Int) -> Bool {
+  require 0 <= position < kinds.size
+
+  kinds[position] != kind or passed.get(kinds[..position].count_of(kind)) == true
+}
+
+// The tags before `end` that a filter keeps.
+pub spec fn left_by_filter(kinds: [Kind], kind: Kind, passed: [Bool], end: Int) -> [Kind] {
+  require 0 <= end <= kinds.size
+  decreases end
+
+  if end == 0 { return [] }
+  earlier = left_by_filter(kinds, kind, passed, end - 1)
+  if stays(kinds, kind, passed, end - 1) { earlier + [kinds[end - 1]] } else { earlier }
+}
+
+proof fn passing_tags_stay(kinds: [Kind], kind: Kind, passed: [Bool], start: Int, end: Int) {
+  require 0 <= start <= end <= kinds.size, kinds[..end].count_of(kind) <= passed.size
+  require every i in kinds[..start].count_of(kind)..kinds[..end].count_of(kind) { passed[i] }
+  decreases end
+  claim left_by_filter(kinds, kind, passed, end)
+    == left_by_filter(kinds, kind, passed, start) + kinds[start..end]
+
+  if end > start {
+    counts_grow(kinds, kind, start, end - 1)
+    passing_tags_stay(kinds, kind, passed, start, end - 1)
+  }
+}
