@@ -255,17 +255,27 @@ pub fn Lanes.remove(edit self, position: Int) -> ignorable Item<A, B, C, D> {
 // Takes out the items in `start..end`, and returns them as a sequence. The later ones move down.
 pub fn Lanes.cut(edit self, start: Int, end: Int) -> ignorable Lanes<A, B, C, D> {
   require 0 <= start <= end <= @size()
+  spec was = (old self).items()
+  claim identical(result.items(), was[start..end])
+  claim identical(@items(), was[..start] + was[end..])
 
+  proof cut_moves_counts(@kinds(), start, end)
   a = cut_lane(edit @a, @tags.count_before(:a, start), @tags.count_before(:a, end))
   b = cut_lane(edit @b, @tags.count_before(:b, start), @tags.count_before(:b, end))
   c = cut_lane(edit @c, @tags.count_before(:c, start), @tags.count_before(:c, end))
   d = cut_lane(edit @d, @tags.count_before(:d, start), @tags.count_before(:d, end))
-  Lanes { tags: @tags.cut(start, end), a, b, c, d }
+  piece = Lanes { tags: @tags.cut(start, end), a, b, c, d }
+  proof pasted_lanes_give_pasted_items(old self, self, start, piece)
+  piece
 }
 
 // Rotating the range to the end is about three times as fast as splitting off the later items and
 // putting them back, since they need no second list.
 fn cut_lane<T: Owned>(edit lane: List<T>, start: Size, end: Size) -> List<T> {
+  require start <= end <= lane.size
+  claim identical(result, (old lane)[start..end])
+  claim identical(lane, (old lane)[..start] + (old lane)[end..])
+
   if start == end { return [] }
   lane[start..].rotate_left(end - start)
   lane.split_off(lane.size - (end - start))
@@ -275,13 +285,17 @@ fn cut_lane<T: Owned>(edit lane: List<T>, start: Size, end: Size) -> List<T> {
 // size.
 pub fn Lanes.paste(edit self, position: Int, take piece: Lanes<A, B, C, D>) {
   require 0 <= position <= @size()
+  spec was = (old self).items()
+  claim identical(@items(), was[..position] + (old piece).items() + was[position..])
 
+  proof paste_moves_indexes(@kinds(), position, piece.kinds())
   Lanes { tags, a, b, c, d } = take piece
   paste_lane(edit @a, @tags.count_before(:a, position), a)
   paste_lane(edit @b, @tags.count_before(:b, position), b)
   paste_lane(edit @c, @tags.count_before(:c, position), c)
   paste_lane(edit @d, @tags.count_before(:d, position), d)
   @tags.paste(position, tags)
+  proof pasted_lanes_give_pasted_items(self, old self, position, old piece)
 }
 
 fn paste_lane<T: Owned>(edit lane: List<T>, index: Size, take items: List<T>) {
@@ -296,6 +310,9 @@ pub fn Lanes.splice(
   take piece: Lanes<A, B, C, D>,
 ) -> ignorable Lanes<A, B, C, D> {
   require 0 <= start <= end <= @size()
+  spec was = (old self).items()
+  claim identical(result.items(), was[start..end])
+  claim identical(@items(), was[..start] + (old piece).items() + was[end..])
 
   replaced = @cut(start, end)
   @paste(start, piece)

@@ -145,6 +145,19 @@ internal fn latest_edit_changes_one_item<A: Owned, B: Owned, C: Owned, D: Owned>
   }
 }
 
+// The items are the very same afterward, so `equal_by_items` makes the sequence equal to the first.
+internal fn cut_pastes_back<A: Owned, B: Owned, C: Owned, D: Owned>(
+  edit lanes: Lanes<A, B, C, D>,
+  start: Int,
+  end: Int,
+) {
+  require 0 <= start <= end <= lanes.size()
+  claim identical(lanes.items(), (old lanes).items())
+
+  piece = lanes.cut(start, end)
+  lanes.paste(start, piece)
+}
+
 // Walks to the end, which takes at most a batch for each item, and then asks for `extra` more.
 internal fn walk_gives_each_item_once<A: Owned, B: Owned, C: Owned, D: Owned>(
   lanes: Lanes<A, B, C, D>,

@@ -84,6 +84,17 @@ fn call_the_rest<A: Owned, B: Owned, C: Owned, D: Owned>(
     mixed.lane_edit_changes_one_item(edit lanes, number, item)
   }
 
+  if 0 <= number <= items.size <= lanes.size() {
+    mixed.cut_pastes_back(edit lanes, number, items.size)
+    piece = lanes.cut(number, items.size)
+    if number <= lanes.size() { lanes.paste(number, piece) }
+  }
+
+  if 0 <= number <= items.size <= lanes.size() {
+    end = items.size
+    _ = lanes.splice(number, end, Lanes<A, B, C, D>.of(items.take()))
+  }
+
   _ = lanes.replace_a([]) catch _ {}
   _ = lanes.replace_b([]) catch _ {}
   _ = lanes.replace_c([]) catch _ {}
