@@ -36,6 +36,47 @@ pub fn prove_for_uncopyable_items(
   call_the_rest(edit lanes, items, kind, number)
 }
 
+// A test that's a parameter here stands for every test that has no effects.
+pub fn prove_filters_for_numbers(
+  edit lanes: Lanes<Int, Int, Int, Int>,
+  keep: pure fn(Int) -> Bool,
+) {
+  filter_each_lane(edit lanes, keep, keep, keep, keep)
+}
+
+pub fn prove_filters_for_varied_items(
+  edit lanes: Lanes<Text, F64, Rectangle, Map<Text, Int>>,
+  keep_a: pure fn(Text) -> Bool,
+  keep_b: pure fn(F64) -> Bool,
+  keep_c: pure fn(Rectangle) -> Bool,
+  keep_d: pure fn(Map<Text, Int>) -> Bool,
+) {
+  filter_each_lane(edit lanes, keep_a, keep_b, keep_c, keep_d)
+}
+
+pub fn prove_filters_for_uncopyable_items(
+  edit lanes: Lanes<Ticket, List<Ticket>>,
+  keep_a: pure fn(Ticket) -> Bool,
+  keep_b: pure fn(List<Ticket>) -> Bool,
+  answer: Bool,
+) {
+  // An Unused holds nothing, so a test can only give each the same answer.
+  filter_each_lane(edit lanes, keep_a, keep_b, _ => answer, _ => answer)
+}
+
+fn filter_each_lane<A: Owned, B: Owned, C: Owned, D: Owned>(
+  edit lanes: Lanes<A, B, C, D>,
+  keep_a: fn(A) -> Bool,
+  keep_b: fn(B) -> Bool,
+  keep_c: fn(C) -> Bool,
+  keep_d: fn(D) -> Bool,
+) {
+  _ = lanes.filter_a(keep_a)
+  _ = lanes.filter_b(keep_b)
+  _ = lanes.filter_c(keep_c)
+  _ = lanes.filter_d(keep_d)
+}
+
 fn compare_and_copy<A: Owned + Equal + Copy, B: Owned + Equal + Copy, C: Owned + Equal + Copy, D: Owned + Equal + Copy>(
   lanes: Lanes<A, B, C, D>,
   items: [Item<A, B, C, D>],
@@ -84,16 +125,19 @@ fn call_the_rest<A: Owned, B: Owned, C: Owned, D: Owned>(
     mixed.lane_edit_changes_one_item(edit lanes, number, item)
   }
 
-  if 0 <= number <= items.size <= lanes.size() {
-    mixed.cut_pastes_back(edit lanes, number, items.size)
-    piece = lanes.cut(number, items.size)
-    if number <= lanes.size() { lanes.paste(number, piece) }
-  }
-
-  if 0 <= number <= items.size <= lanes.size() {
-    end = items.size
+  end = items.size
+  if 0 <= number <= end <= lanes.size() {
+    mixed.cut_pastes_back(edit lanes, number, end)
     _ = lanes.splice(number, end, Lanes<A, B, C, D>.of(items.take()))
   }
+
+  // A filter's guards are only proved where it's given an actual test. This one may answer
+  // anything.
+  var answers = items.map(item => item.kind() == kind)
+  _ = lanes.filter_a(_ => answers.pop() == true)
+  _ = lanes.filter_b(_ => answers.pop() == true)
+  _ = lanes.filter_c(_ => answers.pop() == true)
+  _ = lanes.filter_d(_ => answers.pop() == true)
 
   _ = lanes.replace_a([]) catch _ {}
   _ = lanes.replace_b([]) catch _ {}

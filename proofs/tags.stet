@@ -235,7 +235,7 @@ pub spec fn left_by_filter(kinds: [Kind], kind: Kind, passed: [Bool], end: Int) 
   if stays(kinds, kind, passed, end - 1) { earlier + [kinds[end - 1]] } else { earlier }
 }
 
-proof fn passing_tags_stay(kinds: [Kind], kind: Kind, passed: [Bool], start: Int, end: Int) {
+pub proof fn passing_tags_stay(kinds: [Kind], kind: Kind, passed: [Bool], start: Int, end: Int) {
   require 0 <= start <= end <= kinds.size, kinds[..end].count_of(kind) <= passed.size
   require every i in kinds[..start].count_of(kind)..kinds[..end].count_of(kind) { passed[i] }
   decreases end

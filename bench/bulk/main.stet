@@ -80,8 +80,8 @@ fn compare_edits(start: Drawing, pasted: [Shape]) {
     compare(
       "Cull {percent}% of the rectangles",
       start,
-      (edit drawing) => _ = drawing.filter_a(rectangle => rectangle.x >= 10 * percent),
-      (edit shapes) => shapes.retain(shape => not (shape is :a(it) and it.x < 10 * percent)),
+      (edit drawing) => _ = drawing.filter_a(rectangle => rectangle.x / 10 >= percent),
+      (edit shapes) => shapes.retain(shape => not (shape is :a(it) and it.x / 10 < percent)),
     )
   }
 }
