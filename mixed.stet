@@ -404,8 +404,6 @@ fn filter_lane<T: Owned>(
     invariant is_picked(lane, (old lane)[..index], passed[..index], true)
     invariant is_picked(removed, (old lane)[..index], passed[..index], false)
 
-    proof pick_one_more(lane, old lane, passed, true, index)
-    proof pick_one_more(removed, old lane, passed, false, index)
     if passed[index] { lane.push(item) } else { removed.push(item) }
   }
 

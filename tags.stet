@@ -363,8 +363,6 @@ fn Tags.extend(edit self, source: Tags, start: Int, end: Int) {
     // Go as far as the next edge of a block, on either side.
     offset = at % width
     count = min(end - at, width - max(offset, @size % width))
-    prove source.blocks[at / width].kinds()[offset..offset + count]
-      == source.kinds()[at..at + count]
     @push_from(source.blocks[at / width], offset, offset + count)
     at += count
   }
@@ -378,8 +376,6 @@ inline fn Tags.push_from(edit self, source: Block, start: Offset, end: Int) {
   spec now = @kinds() + source.kinds()[start..end]
   proof counts_still_hold(@counts, @kinds(), now)
   @blocks[@size / width].copy_to_spare(@size % width, source, start, end)
-  prove holds(@blocks[@size / width], @size / width, now)
-  prove blocks_hold(@blocks, now)
   @size += end - start
   proof read_back(@blocks, now)
   if @size % width == 0 { add_block(edit @blocks, edit @counts) }
@@ -397,13 +393,7 @@ fn Tags.truncate(edit self, size: Size) {
   last = size / width
   @blocks.truncate(last + 1)
   @blocks[last].clear_from(size % width)
-  prove holds(@blocks[last], last, now)
-  prove blocks_hold(@blocks, now)
-  while @counts.size > last + 1 {
-    invariant @counts.size > last and counts_hold(@counts, was)
-
-    @counts.pop()
-  }
+  while @counts.size > last + 1 { @counts.pop() }
 
   proof counts_still_hold(@counts, was, now)
   proof read_back(@blocks, now)

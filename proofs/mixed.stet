@@ -76,7 +76,6 @@ proof fn paste_moves_indexes(was: [Kind], position: Int, piece: [Kind]) {
   claim every i in 0..position {
     index_of(now, i) == index_of(was, i) and index_of(was, i) < was[..position].count_of(was[i])
   } by {
-    prove now[..i] == was[..i]
     tags.counts_grow(was, was[i], i + 1, position)
   }
 
@@ -91,7 +90,6 @@ proof fn paste_moves_indexes(was: [Kind], position: Int, piece: [Kind]) {
       and index_of(was, i) >= was[..position].count_of(was[i])
   } by {
     prove now[..i + piece.size] == was[..position] + piece + was[position..i]
-    prove was[..i] == was[..position] + was[position..i]
   }
 }
 
@@ -134,8 +132,6 @@ proof fn pasted_lanes_give_pasted_items<A: Owned, B: Owned, C: Owned, D: Owned>(
 
   prove every i in position..rest.kinds().size {
     identical(whole.item_at(i + moved), rest.item_at(i))
-  } by {
-    index_is_in_lane(rest.kinds(), i)
   }
 }
 
@@ -149,16 +145,6 @@ spec fn is_picked<T: Exact>(picked: [T], items: [T], passed: [Bool], answer: Boo
           and identical(picked[passed[..i].count_of(answer)], items[i])
       }
     }
-}
-
-proof fn pick_one_more<T: Exact>(picked: [T], items: [T], passed: [Bool], answer: Bool, at: Int) {
-  require 0 <= at < items.size == passed.size, is_picked(picked, items[..at], passed[..at], answer)
-  claim is_picked(
-    if passed[at] == answer { picked + [items[at]] } else { picked },
-    items[..at + 1],
-    passed[..at + 1],
-    answer,
-  )
 }
 
 proof fn picked_is_filter<T: Exact>(
@@ -176,32 +162,12 @@ proof fn picked_is_filter<T: Exact>(
   if items.size > 0 {
     spec last = items.size - 1
     spec earlier = picked[..passed[..last].count_of(answer)]
-    prove every i in 0..last {
-      if passed[i] == answer { passed[..i].count_of(answer) < earlier.size }
-    }
 
     picked_is_filter(earlier, items[..last], passed[..last], answer, is_wanted)
 
-    // These keep the proof short enough for any type of item.
+    // This keeps the proof short enough for any type of item.
     prove identical(picked, if is_wanted(items[last]) { earlier + [items[last]] } else { earlier })
-    filter_one_more(items, is_wanted, passed.map(passes => passes == answer))
   }
-}
-
-// Without `wanted`, nothing would say that a caller's test returns for each item.
-proof fn filter_one_more<T: Exact>(items: [T], is_wanted: fn(T) -> Bool, wanted: [Bool]) {
-  require 0 < items.size == wanted.size,
-    every i in 0..items.size { is_wanted(items[i]) == wanted[i] }
-
-  spec last = items[items.size - 1]
-  spec earlier = items[..items.size - 1].filter(is_wanted)
-  claim identical(items.filter(is_wanted), if is_wanted(last) { earlier + [last] } else { earlier })
-
-  spec tail = items[items.size - 1..]
-  filter_join(items[..items.size - 1], tail, is_wanted)
-  prove identical(items[..items.size - 1] + tail, items)
-  prove identical(tail, [last])
-  prove identical(tail.filter(is_wanted), if is_wanted(last) { tail } else { [] })
 }
 
 proof fn nothing_failed(kinds: [Kind], kind: Kind, passed: [Bool]) {
@@ -209,8 +175,6 @@ proof fn nothing_failed(kinds: [Kind], kind: Kind, passed: [Bool]) {
   claim left_by_filter(kinds, kind, passed, kinds.size) == kinds
   claim passed.count_of(false) == 0
   claim every i in 0..=passed.size { passed[..i].count_of(true) == i }
-
-  prove every i in 0..passed.size { passed[i] }
 
   tags.passing_tags_stay(kinds, kind, passed, 0, kinds.size)
 }
@@ -252,7 +216,6 @@ proof fn filter_moves_tag(was: [Kind], kind: Kind, passed: [Bool], position: Int
   claim index_of(now, moved)
     == if was[position] == kind { passed[..index].count_of(true) } else { index }
 
-  tags.counts_grow(was, kind, position, was.size)
   filter_moves_indexes(was, kind, passed, position)
   filter_only_adds(was, kind, passed, position + 1, was.size)
   prove now[..moved] == left_by_filter(was, kind, passed, position)
@@ -292,7 +255,6 @@ proof fn filter_moves_items<A: Owned, B: Owned, C: Owned, D: Owned>(
   spec staying = staying_tags(was.kinds(), kind, passed)
   prove every i in 0..was.kinds().size { keep(was.items()[i]) == staying[i] } by {
     index_is_in_lane(was.kinds(), i)
-    prove keep(was.lane_item(was.kinds()[i], index_of(was.kinds(), i))) == staying[i]
   }
 
   staying_items_are_picked(was, now, kind, passed)

@@ -242,8 +242,5 @@ pub proof fn passing_tags_stay(kinds: [Kind], kind: Kind, passed: [Bool], start:
   claim left_by_filter(kinds, kind, passed, end)
     == left_by_filter(kinds, kind, passed, start) + kinds[start..end]
 
-  if end > start {
-    counts_grow(kinds, kind, start, end - 1)
-    passing_tags_stay(kinds, kind, passed, start, end - 1)
-  }
+  if end > start { passing_tags_stay(kinds, kind, passed, start, end - 1) }
 }
