@@ -23,7 +23,7 @@ fn main() {
 demo/main.stet is a longer example, a drawing list with three lanes.
 
 ## Calls
-The lanes are `:a` to `:d`, in the order of the type's arguments, and an item is written `:a(value)`. Lanes that you leave out have the type `Unused` and stay empty, though a `match` still needs an arm or an `else` for them. A *position* counts through the whole sequence, and an *index* counts through one lane.
+The lanes are `:a` to `:d`, in the order of the type's arguments, and an item is written `:a(value)`. Lanes that you leave out have the type `Unused` and stay empty, though a `match` still needs an arm or an `else` for them. An `Unused` can't be written as Json or Bytes, so to save the items of two or three kinds, convert them to a variant of your own first. A *position* counts through the whole sequence, and an *index* counts through one lane.
 
 | Call | What it does | Time |
 |-|-|-|
@@ -41,10 +41,37 @@ The lanes are `:a` to `:d`, in the order of the type's arguments, and an item is
 | `lane_a()` | Lends the whole lane as a slice, to read or to change in place. | Constant |
 | `replace_a(items)` | Swaps in a new lane and returns the old one. It fails with `WrongLength` unless the lengths match. | Constant |
 | `batches()` | Walks the sequence as slices of one kind, each as long as it can be. | Constant for each batch, plus a step for every 64 items |
+| `cut(start, end)` | Takes a range out, and returns it as a sequence. | Moves the items from `start` on. At the very end, that's only the ones that it cuts |
+| `paste(position, piece)` | Takes over another sequence, and puts its items at a position. | Moves the piece and the later items. At the very end, that's only the piece, amortized |
+| `splice(start, end, piece)` | Replaces a range with another sequence, and returns the old items as a sequence. | A cut and a paste |
+| `filter_a(keep)` | Keeps the lane's items that pass a test, and returns the others as a list. | Linear in that lane, plus a step for every 64 items of the sequence |
 
-Each call with `_a` in its name has a `_b`, a `_c` and a `_d` too. `insert`, `count_before` and the `latest` calls require a position from 0 to the size, and `remove` one below the size. Like a List, they panic on any other. Two sequences are `==` if they have equal items in the same order, and a sequence can be a key if its items can.
+Each call with `_a` in its name has a `_b`, a `_c` and a `_d` too. `insert`, `count_before` and the `latest` calls require a position from 0 to the size, and so does `paste`. `remove` requires one below the size, and `cut` and `splice` require 0 <= start <= end <= size. Like a List, they panic on any other, even if there's nothing to move. Two sequences are `==` if they have equal items in the same order, and a sequence can be a key if its items can.
 
 A refused replacement lane is dropped, so if its items can't be copied, compare its length with `count` first.
+
+## Editing many items at once
+Use these four in place of a loop of inserts or removals, which moves the later items each time around. A range runs from its start up to, but not including, its end. Cutting through to the end splits a sequence in two, and pasting at the size joins two. They move items and never copy them, so they work for items that can't be copied.
+
+```stet
+import local/mixed { Lanes }
+
+fn main() {
+  var record = Lanes<Int, Text>.of([:b("cellar"), :a(11), :a(12), :b("attic"), :a(24), :a(99)])
+
+  // Move the cellar's readings to the end.
+  cellar = record.cut(0, 3)
+  record.paste(record.size(), cellar)  // attic 24 99 cellar 11 12
+
+  replaced = record.splice(4, 6, Lanes<Int, Text>.of([:a(13)]))  // attic 24 99 cellar 13
+  Console.print("{replaced.lane_a()}")  // [11, 12]
+
+  faulty = record.filter_a(reading => reading < 50)  // attic 24 cellar 13
+  Console.print("{faulty}")  // [99]
+}
+```
+
+Unlike a List's `filter`, `filter_a` edits the sequence, and returns the items that *fail*. It asks about each item of its lane once, first to last, before it changes anything. If it removes any, it needs room for a second copy of that lane while it runs.
 
 ## Speed
 bench/main.stet times the package beside a plain list of variants. Build it with `stet build bench/main.stet -o tmp/bench`, and run `tmp/bench 1000000`. With a million items of 4 to 32 bytes in random order, one run gave:
@@ -60,8 +87,24 @@ bench/main.stet times the package beside a plain list of variants. Build it with
 
 bench/drawing/main.stet times a whole job: a drawing list that's edited, searched and walked in each frame. Build it the same way, and give it `1000000 100 100000`. On the same machine those 100 frames take about 1.9 s and 22.5 MB. Nearly half of that time goes on moving a lane's later items for an insert or a removal, which is the price of lending each lane as one slice. The tags take 0.4 MB of the memory, and about 600 bytes in even the shortest sequence.
 
+bench/bulk/main.stet times the bulk edits, and takes the number of items too. With a million rectangles, labels and colors, on a slower machine than the one above, one run gave:
+
+| | Bulk edit | Copying out and rebuilding |
+|-|-:|-:|
+| Cut 10,000 from the middle | 2 ms | 45 ms |
+| Cut the oldest 10,000 | 4 ms | 49 ms |
+| Paste 10,000 in the middle | 2 ms | 51 ms |
+| Splice 10,000 over as many in the middle | 5 ms | 44 ms |
+| Filter out 75,000 of the 750,000 rectangles | 14 ms | 43 ms |
+| Filter out all of them | 31 ms | 33 ms |
+
+Pasting a piece of ten items at the end, or cutting one off, takes under 0.4 microseconds, whether the sequence grows to ten thousand items or to ten million.
+
 ## What's proved
 - After any pushes, inserts and removals, `get`, `to_list` and `remove` give the items that a plain list of variants would.
+- A cut, a paste and a splice leave and return exactly the items that the same edit of that list would, in the same order. Pasting a cut back gives the items that you began with.
+- A filter whose test has no effects leaves that list without the lane's items that fail, returns those in order, and leaves the other lanes as they were.
+- The rules below hold after those edits too, and for a sequence that one returns.
 - Each lane is that list's items of its kind, in the same order.
 - `locate`, `position_of` and `count_before` agree with counting through that list, and return none only for a position or an index that doesn't exist. Translating a position to its index and back gives the same position.
 - The `latest` calls find the nearest earlier item of the kind, and return none only if there is none.
@@ -69,7 +112,7 @@ bench/drawing/main.stet times a whole job: a drawing list that's edited, searche
 - Batches start at position 0, and each starts where the last one ended, until the sequence ends. Each has exactly the items at its positions, isn't empty, and is followed by the end or by another kind. A whole walk gives every item once, in order, and a walk that has ended stays ended.
 - A replacement lane is accepted exactly when its length matches the tags. It changes only that lane, and returns the old one. A refused one changes nothing, and its `WrongLength` names the lane and gives both lengths.
 - Two sequences are `==` exactly when they have equal items in the same order, whatever edits made them.
-- Given a valid position, no call panics, unless memory runs out.
+- Given a valid position or range, no call panics, unless memory runs out or a filter's own test panics.
 
 The proofs go down to the bit operations on the tags, and stop here:
 - The generic code is proved for the three sets of item types in proved_types.stet: four lanes of Int; Text, F64, a record and a Map; and two lanes of items that can't be copied, which have no `==` or `to_list`. It isn't proved for every type at once. To rely on a claim at your own types, put a claim on your function that calls the package, and your release has to prove it. It can cite the `pub` laws in proved.stet, as in `proof mixed.translation_comes_back(lanes, position)`.
@@ -79,10 +122,12 @@ The proofs go down to the bit operations on the tags, and stop here:
 
 ## What's only tested
 - A sequence works as a key of a Map or a Set. The `==` that this rests on is proved, but the hashing isn't.
-- A position out of range panics before the call changes anything. That's checked at run time, on every call.
-- An item that can't be copied is dropped exactly once, and a refused lane drops only its own items.
+- A filter's test is asked once about each item of its lane, in order, and about nothing else. A test that has effects, such as counting its calls, has each of its answers followed.
+- The bulk edits' times. test/growth.sh makes millions of edits at the end of ten million items, and some large ones elsewhere, under a limit on CPU time.
+- A position or a range that's out of bounds panics before the call changes anything. That's checked at run time, on every call.
+- An item that can't be copied is dropped exactly once, no bulk edit drops one, and a refused lane drops only its own items.
 - The compiler refuses to resize a lent lane, to edit a sequence during a walk, or to make an item for an unused lane (test/misuse.sh).
 - The wording of `WrongLength`'s message.
-- Released builds give the right answers, with AVX-512 and without. test/shapes.sh compares their reads, searches, walks, inserts and removals with a plain list, on up to two million items, with runs and gaps of more than 65,536. test/importer.sh checks the drawing load's checksum. A machine only runs the vector instructions that it has.
+- Released builds give the right answers, with AVX-512 and without. test/shapes.sh compares their reads, searches, walks, inserts, removals and bulk edits with a plain list, on up to two million items, with runs and gaps of more than 65,536. test/importer.sh checks the drawing load's checksum. A machine only runs the vector instructions that it has.
 
 Generated tests also compare the proved calls with a plain list.
