@@ -1,14 +1,14 @@
 # Notes
 
 ## Open questions
-None.
+- Should a batch run on past hidden items? No case in the ticket has only hidden items between two of one kind. SPEC.md says that batches are "as long as possible without reordering anything", so it does: a1 b2 a3 with b hidden gives one batch, a (1, 3) at 0 to 3. The price is that `end - start` can be more than the number of items, so drawing code that takes item n to be at `start + n` gets the wrong position. The other reading gives a (1) at 0 to 1 and a (3) at 2 to 3.
 
 ## Rules that must always hold
 1. Reading by position gives me what a plain list of variants would, after any edits.
 2. Each lane holds all my items of its kind and no others, in that list's order.
 3. An overall position and the lane index that it translates to name the same item, in both directions.
 4. The latest item of a kind before a position is the nearest one that's strictly before it, and I'm told there's none only if there is none.
-5. Batches give me every item once, in order, and no batch is empty or could be longer. A walk that has ended stays ended.
+5. Batches give me every item once, in order, and no batch is empty or could be longer. A walk that has ended stays ended. With some kinds hidden, the same goes for the items that are shown, so two batches in a row are never of the same kind.
 6. A replacement lane is accepted exactly when its length matches the tags. It changes no other lane and no order, and a refused one changes nothing.
 7. An edit through a lent lane, or through the latest item, changes the item that I edited and nothing else.
 8. Two sequences are equal, and are the same key, exactly when they have equal items in the same order.
@@ -19,6 +19,10 @@ None.
 13. A filter's test is asked once about each item of its lane, first to last, and about nothing else.
 14. A cut or a splice panics unless 0 <= start <= end <= size, and a paste unless its position is from 0 to the size. It does so before anything changes, even if there's nothing to move.
 15. A cut, a paste, a splice or a filter takes time at most in proportion to the sizes of the sequences involved. A cut or a paste at the very end takes time in proportion to the items moved, on average.
+16. A walk with some kinds hidden gives me every item of the kinds that I didn't hide, exactly once and in order, and no hidden item. With nothing hidden, it gives what the ordinary walk gives.
+17. Hiding a kind for a walk changes nothing in the sequence.
+18. A batch's start is the position of its first item in the whole sequence, and its end is one more than the position of its last, whatever is hidden.
+19. A walk with some kinds hidden takes time at most in proportion to the size of the sequence, and no extra memory that grows with it.
 
 ## Other rules
 - An importer can't interpolate an `Item` or a `Batch` in a string, and has to match it and print what it holds.
