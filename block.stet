@@ -8,6 +8,19 @@ must only panic explicitly
 // Names a lane. A tag is the Kind of one item.
 pub type Kind = a | b | c | d
 
+// Some of the four kinds. It's indexed by kind.
+pub data KindSet { members: [Bool; 4] }
+
+pub fn KindSet.all() -> KindSet { KindSet { members: [true; 4] } }
+
+pub fn KindSet.has(self, kind: Kind) -> Bool { @members[Int(kind)] }
+
+pub fn KindSet.without(self, kind: Kind) -> KindSet {
+  var members = @members
+  members[Int(kind)] = false
+  KindSet { members }
+}
+
 pub const width = 64
 
 pub type Offset = Int where 0 <= it < width
@@ -252,6 +265,17 @@ pub fn Block.next_other(self, kind: Kind, offset: Offset) -> Offset? {
 
   others = ~@matches(kind) & ~bits_below(offset)
   if others == 0 { none } else { others.trailing_zeros() }
+}
+
+// Finds the first tag at or after `offset` that's of one of these kinds.
+pub fn Block.next_among(self, wanted: KindSet, offset: Offset) -> Offset? {
+  var found = u64(0)
+  for kind in Kind.all {
+    if wanted.has(kind) { found |= @matches(kind) }
+  }
+
+  found &= ~bits_below(offset)
+  if found == 0 { none } else { found.trailing_zeros() }
 }
 
 // Has a bit set for each tag after `offset` that differs from the one before it.

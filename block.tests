@@ -48,6 +48,14 @@ test "the next tag of another kind agrees with a scan" (block: Block, kind: Kind
   }
 }
 
+test "the next tag among some kinds agrees with a scan" (block: Block, wanted: KindSet) {
+  model = block.list()
+  for offset in 0..width {
+    distance = model[offset..].find_where(tag => wanted.has(tag))
+    expect block.next_among(wanted, offset) == distance.map(it => offset + it)
+  }
+}
+
 fn joined(blocks: [Block]) -> List<Kind> { blocks.flat_map(block => block.list()) }
 
 test "shifting blocks moves every tag by one" (first: Block, rest: List<Block>, carried: Kind) {

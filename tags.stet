@@ -9,7 +9,7 @@
 
 part proofs/tags
 
-import ./block { Block, Kind, Offset, width }
+import ./block { Block, Kind, KindSet, Offset, width }
 import ./counts { Adjustment, Counts, rises_by_blocks }
 
 // The last block always has room, so every position up to and including `size` has a block. Its
@@ -155,6 +155,20 @@ fn Tags.run_end(self, start: Int) -> Int {
       return number * width + end
     }
 
+    offset = 0
+  }
+
+  @size
+}
+
+// Returns the first position from `start` on whose tag is of one of these kinds, or else the size.
+pub fn Tags.next_among(self, wanted: KindSet, start: Int) -> Size {
+  require 0 <= start <= @size
+
+  var offset = start % width
+  for number in start / width..@blocks.size {
+    // A match among the spare tags is at the size exactly, since they're all alike.
+    if @blocks[number].next_among(wanted, offset) is some(found) { return number * width + found }
     offset = 0
   }
 

@@ -45,6 +45,15 @@ test "tags and counts agree with a plain list" (steps: Steps) {
   }
 }
 
+test "the next tag among some kinds agrees with a scan" (steps: Steps, wanted: KindSet) {
+  (tags, model) = run(steps)
+  var next = model.size
+  for start in reverse 0..model.size + 1 {
+    if start < model.size and wanted.has(model[start]) { next = start }
+    expect tags.next_among(wanted, start) == next
+  }
+}
+
 test "edits leave no trace but the tags" (steps: Steps) {
   (tags, model) = run(steps)
   expect tags == tags_of(model)
