@@ -10,7 +10,7 @@ pub module
 
 part proved, proofs/mixed
 
-import ./block
+import ./block { KindSet }
 import ./tags { Tags, left_by_filter }
 
 // Names a lane: `:a`, `:b`, `:c` or `:d`, in the order of the type's arguments.
@@ -473,6 +473,15 @@ pub fn Lanes.batches(self) -> Batches<A, B, C, D> {
   Batches { lanes: self, position: 0, indexes: [0; 4], known_ends: 0 }
 }
 
+// Walks the items whose kinds aren't hidden, in order, as batches that are each as long as they can
+// be. So a batch runs on past hidden items, and only a shown item of another kind ends it.
+pub fn Lanes.batches_without(self, hidden: [Kind]) -> ShownBatches<A, B, C, D> {
+  var shown = KindSet.all()
+  for kind in hidden { shown = shown.without(kind) }
+
+  ShownBatches { lanes: self, shown, position: @tags.next_among(shown, 0) }
+}
+
 // Copies the items out, in their overall order.
 pub fn Lanes.to_list<A: Owned + Copy, B: Owned + Copy, C: Owned + Copy, D: Owned + Copy>(
   self,
@@ -498,7 +507,8 @@ fn Lanes.copy_at<A: Owned + Copy, B: Owned + Copy, C: Owned + Copy, D: Owned + C
   }
 }
 
-// Neighboring items of one kind, as a slice of their lane. They fill the positions `start..end`.
+// Items of one kind, as a slice of their lane. The first is at `start`, and the last is just before
+// `end`. They fill the positions between, apart from those of any items that the walk hides.
 pub data Batch<A, B, C = Unused, D = Unused> {
   start: Size,
   end: Size,
@@ -551,6 +561,39 @@ inline fn next_items<T>(lane: [T], edit index: Size, count: Int) -> [T] {
   start = index
   index += count
   lane[start..index]
+}
+
+// `position` is that of the next item to show, or else the size. This is apart from `Batches` so
+// that the ordinary walk pays nothing for hiding.
+pub type ShownBatches<A: Owned, B: Owned, C: Owned = Unused, D: Owned = Unused> {
+  lanes: read Lanes<A, B, C, D>,
+  shown: KindSet,
+  position: Size,
+}
+
+pub ShownBatches<A: Owned, B: Owned, C: Owned, D: Owned> is Iterator {
+  fn next(edit self) -> Batch<A, B, C, D>? {
+    start = @position
+    if start >= @lanes.tags.size { return none }
+    kind = @lanes.tags.get(start)
+    @position = @lanes.tags.next_among(@shown.without(kind), start)
+    last = @lanes.tags.latest_before(kind, @position) else panic("the tag at start is of this kind")
+    @lanes.batch_in(kind, start, last + 1)
+  }
+}
+
+// Lends all the items of one kind in `start..end`.
+inline fn Lanes.batch_in(self, kind: Kind, start: Size, end: Size) -> Batch<A, B, C, D> {
+  first = @tags.count_before(kind, start)
+  after = @tags.count_before(kind, end)
+  items: Item<[A], [B], [C], [D]> = match kind {
+    :a => :a(@a[first..after])
+    :b => :b(@b[first..after])
+    :c => :c(@c[first..after])
+    :d => :d(@d[first..after])
+  }
+
+  Batch { start, end, items }
 }
 
 // The claims above are written in terms of these definitions, which are never compiled.

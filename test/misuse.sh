@@ -44,6 +44,7 @@ done
 
 # A sequence can't change while it's being walked.
 expect_refused borrow-conflict 'for batch in lanes.batches() { lanes.push(:a(batch.end)) }'
+expect_refused borrow-conflict 'for batch in lanes.batches_without([:b]) { lanes.push(:a(batch.end)) }'
 
 # There's no item to put in an unused lane.
 expect_refused private-field '_ = mixed.Unused { sealed_off: () }'

@@ -1,7 +1,7 @@
 import mixed { Batch, Kind, Lanes }
 import ./model { Sample, SampleItem, Steps, item_of, run }
 
-fn items_of(batch: Batch<Int, Text, Int, List<Int>>) -> List<SampleItem> {
+pub fn items_of(batch: Batch<Int, Text, Int, List<Int>>) -> List<SampleItem> {
   match batch.items {
     :a(values) => values.map(value => SampleItem.a(value))
     :b(values) => values.map(value => SampleItem.b(value))

@@ -5,7 +5,7 @@ import ./model { Sample, SampleItem, Steps, filter_items, is_of, range_in, run }
 import ./shapes/plain { Numbers, numbered }
 
 // In these, "a1" is an item of the first kind with the value 1.
-fn sequence(text: Str) -> Numbers {
+pub fn sequence(text: Str) -> Numbers {
   Numbers.of(
     text.words().map(
       word => numbered(

@@ -181,6 +181,28 @@ test "batches lend every ticket in order, and drop none" (kinds: List<Kind>) {
   expect Bin.numbers == []
 }
 
+fn shown_tickets(lanes: Lanes<Ticket, Ticket>, hidden: [Kind]) -> List<Text> {
+  lanes.batches_without(hidden).map(batch => {
+    (:a(tickets) | :b(tickets)) = batch.items else panic("a spare lane has a batch")
+    "{batch.items.kind().name} {tickets.map(it => it.number)} at {batch.start} to {batch.end}"
+  })
+}
+
+test "a walk with a kind or a spare lane hidden lends the other tickets, and drops none" {
+  lanes = Lanes<Ticket, Ticket>.of([
+    :a(Ticket { number: 1 }),
+    :a(Ticket { number: 2 }),
+    :b(Ticket { number: 3 }),
+  ])
+
+  expect shown_tickets(lanes, [:c]) == ["a [1, 2] at 0 to 2", "b [3] at 2 to 3"]
+  expect shown_tickets(lanes, [:a]) == ["b [3] at 2 to 3"]
+  expect Bin.numbers == []
+
+  _ = take lanes
+  expect Bin.numbers.sorted() == [1, 2, 3]
+}
+
 test "an accepted lane hands back the old tickets, and drops none" (kinds: List<Kind>, kind: Kind) {
   model = stubs_for(kinds)
   var lanes = tickets_for(model)

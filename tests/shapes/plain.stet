@@ -1,6 +1,6 @@
 // Makes long plain lists, and compares a sequence with one. It isn't a .tests file because a
 // released program uses it too.
-import mixed { Item, Kind, Lanes, Location }
+import mixed { Batch, Item, Kind, Lanes, Location }
 import random { Rng }
 
 pub type Numbers = Lanes<Int, Int, Int, Int>
@@ -94,4 +94,34 @@ pub fn run_starts(model: [Numbered]) -> List<Int> {
   }
 
   starts
+}
+
+// A batch, with its items copied out.
+pub data Copied { start: Int, end: Int, items: List<Numbered> }
+
+pub fn copied(batch: Batch<Int, Int, Int, Int>) -> Copied {
+  (:a(values) | :b(values) | :c(values) | :d(values)) = batch.items
+  items = values.map(value => numbered(batch.items.kind(), value))
+  Copied { start: batch.start, end: batch.end, items }
+}
+
+// Each item that's shown joins the last batch if that's of its kind, and otherwise starts one.
+pub fn plain_batches(model: [Numbered], hidden: [Kind]) -> List<Copied> {
+  var batches = List<Copied>()
+  for position, item in model {
+    if hidden.has(item.kind()) { continue }
+    if edit batches.last() is some(last) and last.items[0].kind() == item.kind() {
+      last.items.push(item)
+      last.end = position + 1
+    } else {
+      batches.push(Copied { start: position, end: position + 1, items: [item] })
+    }
+  }
+
+  batches
+}
+
+// Lists all sixteen choices of kinds to hide.
+pub fn ways_to_hide() -> List<List<Kind>> {
+  List.filled_by(16, bits => Kind.all.filter(kind => ((bits >> Int(kind)) & 1) == 1))
 }
