@@ -1,5 +1,5 @@
 // Times the package beside a plain list of variants. Its argument is the number of items.
-import mixed { Item, Lanes }
+import mixed { Item, Kind, Lanes }
 import random
 import extra/timing
 
@@ -71,12 +71,37 @@ fn compare_reads(lanes: Sample, plain: [SampleItem], positions: [Int]) {
     factor => factor * count_runs(plain),
     factor => factor * lanes.batches().count(),
   )
+
+  compare_hiding(lanes, plain, [])
+  compare_hiding(lanes, plain, [:b])
+  compare_hiding(lanes, plain, [:a, :b, :c])
 }
 
 fn count_runs(plain: [SampleItem]) -> Int {
   var runs = 0
   for position, item in plain {
     if position == 0 or item.kind() != plain[position - 1].kind() { runs += 1 }
+  }
+
+  runs
+}
+
+fn compare_hiding(lanes: Sample, plain: [SampleItem], hidden: [Kind]) {
+  is_shown = Kind.all.map(kind => not hidden.has(kind))
+  compare(
+    "Count the batches without {hidden}",
+    [1],
+    factor => factor * count_shown_runs(plain, is_shown),
+    factor => factor * lanes.batches_without(hidden).count(),
+  )
+}
+
+fn count_shown_runs(plain: [SampleItem], is_shown: [Bool]) -> Int {
+  var runs = 0, previous: Kind? = none
+  for item in plain {
+    if not is_shown[Int(item.kind())] { continue }
+    if item.kind() != previous { runs += 1 }
+    previous = item.kind()
   }
 
   runs
