@@ -77,6 +77,17 @@ test "three kinds of different types can be walked with one hidden" {
     and values == [0.5]
 }
 
+test "a walk keeps to the kinds that it was given, even if the caller's list then changes" {
+  lanes = example()
+  var hidden: List<Kind> = [:b], starts = List<Int>()
+  for batch in lanes.batches_without(hidden) {
+    hidden.push(:d)
+    starts.push(batch.start)
+  }
+
+  expect starts == [0, 3, 5, 6]
+}
+
 test "every way to hide matches a plain list" (kinds: List<Kind>) {
   model = List.filled_by(kinds.size, position => numbered(kinds[position], position))
   lanes = Numbers.of(model)

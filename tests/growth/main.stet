@@ -1,6 +1,6 @@
-// Makes bulk edits of ten million items, for test/growth.sh. They take about a second. If an edit
-// at the end visited even the earlier tags, or one elsewhere moved an item at a time, they'd take
-// many minutes.
+// Makes bulk edits and walks of ten million items, for test/growth.sh. They take about a second. If
+// an edit at the end visited even the earlier tags, or one elsewhere moved an item at a time, or
+// each batch of a walk looked at all the later tags, they'd take many minutes.
 import mixed { Lanes }
 
 const pieces = 1_000_000
@@ -9,6 +9,13 @@ fn main() {
   piece = Lanes<Int, Int>.of(List.filled_by(10, n => if n % 2 == 0 { :a(n) } else { :b(n) }))
   var whole = Lanes<Int, Int>.new()
   for _ in 0..pieces { whole.paste(whole.size(), piece) }
+
+  // Each item is a batch, until a kind is hidden and the other's items all join.
+  batches = [
+    whole.batches_without([:c]).count(),
+    whole.batches_without([:b]).count(),
+    whole.batches_without([:a, :b]).count(),
+  ]
 
   // The size crosses the edge of a section of tags each time.
   edge = whole.size() / 65_536 * 65_536
@@ -30,5 +37,5 @@ fn main() {
     cuts += 1
   }
 
-  Console.print("{culled.size} culled, {cuts} pieces")
+  Console.print("{culled.size} culled, {cuts} pieces, {batches} batches")
 }

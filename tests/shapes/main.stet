@@ -2,7 +2,10 @@
 // counts. test/shapes.sh releases it, so that it runs the real vector instructions.
 import mixed { Kind }
 import random { Rng }
-import ./plain { Numbered, Numbers, Pattern, numbered, plain_list, run_starts, walk, wrong_lookups }
+import ./plain {
+  Numbered, Numbers, Pattern, numbered, plain_list, run_starts, walk, wrong_hidden_walks,
+  wrong_lookups,
+}
 
 // The number of items that one set of 16-bit counts covers.
 const section = 65_536
@@ -102,11 +105,18 @@ fn compare(stage: Str, lanes: Numbers, model: [Numbered]) {
   if not wrong.is_empty() { fail Mismatch { stage, wrong } }
 }
 
+// Sixteen walks cost about as much as all of `compare`, so this isn't done at every stage.
+fn compare_hidden_walks(stage: Str, lanes: Numbers, model: [Numbered]) {
+  wrong = wrong_hidden_walks(lanes, model)
+  if not wrong.is_empty() { fail Mismatch { stage, wrong } }
+}
+
 // Inserts and removals are compared apart, since a slip in one could undo a slip in the other.
 fn try_shape(edit rng: Rng, shape: Shape) {
   var model = shape.items(edit rng)
   var lanes = Numbers.of(model)
   compare("pushes", lanes, model)
+  compare_hidden_walks("pushes", lanes, model)
 
   for round, position in places(edit rng, model.size) {
     item = numbered(Kind.all[rng.below(4)], -1 - round)
@@ -130,6 +140,7 @@ fn try_shape(edit rng: Rng, shape: Shape) {
   compare("cuts, pastes and splices", lanes, model)
   try_filters(edit rng, edit lanes, edit model)
   compare("filters", lanes, model)
+  compare_hidden_walks("filters", lanes, model)
 }
 
 // Moves a range that starts at each place. Every other one replaces some items where it lands.

@@ -125,3 +125,10 @@ pub fn plain_batches(model: [Numbered], hidden: [Kind]) -> List<Copied> {
 pub fn ways_to_hide() -> List<List<Kind>> {
   List.filled_by(16, bits => Kind.all.filter(kind => ((bits >> Int(kind)) & 1) == 1))
 }
+
+// Lists the ways to hide whose walks differ from the plain list's.
+pub fn wrong_hidden_walks(lanes: Numbers, model: [Numbered]) -> List<Text> {
+  ways_to_hide()
+    .filter(hidden => lanes.batches_without(hidden).map(copied) != plain_batches(model, hidden))
+    .map(hidden => "batches_without({hidden})")
+}
