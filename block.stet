@@ -269,13 +269,18 @@ pub fn Block.next_other(self, kind: Kind, offset: Offset) -> Offset? {
 
 // Finds the first tag at or after `offset` that's of one of these kinds.
 pub fn Block.next_among(self, wanted: KindSet, offset: Offset) -> Offset? {
-  var found = u64(0)
-  for kind in Kind.all {
-    if wanted.has(kind) { found |= @matches(kind) }
+  claim if result is some(found) { found >= offset and wanted.has(@get(found)) }
+  claim every i in 0..width {
+    if offset <= i < (result else width) { not wanted.has(@get(i)) }
   }
 
-  found &= ~bits_below(offset)
-  if found == 0 { none } else { found.trailing_zeros() }
+  var matching = u64(0)
+  for kind in Kind.all {
+    if wanted.has(kind) { matching |= @matches(kind) }
+  }
+
+  later = matching & ~bits_below(offset)
+  if later == 0 { none } else { later.trailing_zeros() }
 }
 
 // Has a bit set for each tag after `offset` that differs from the one before it.

@@ -476,6 +476,11 @@ pub fn Lanes.batches(self) -> Batches<A, B, C, D> {
 // Walks the items whose kinds aren't hidden, in order, as batches that are each as long as they can
 // be. So a batch runs on past hidden items, and only a shown item of another kind ends it.
 pub fn Lanes.batches_without(self, hidden: [Kind]) -> ShownBatches<A, B, C, D> {
+  claim identical(result.lanes, self)
+  claim every kind: Kind { result.shown.has(kind) == not hidden.has(kind) }
+  claim every i in 0..result.position { hidden.has(@kinds()[i]) }
+  claim never allocates
+
   var shown = KindSet.all()
   for kind in hidden { shown = shown.without(kind) }
 
@@ -570,9 +575,33 @@ pub type ShownBatches<A: Owned, B: Owned, C: Owned = Unused, D: Owned = Unused> 
   shown: KindSet,
   position: Size,
 }
+  claim @position <= @lanes.tags.size
+  claim @position == @lanes.tags.size or @shown.has(@lanes.kinds()[@position])
 
 pub ShownBatches<A: Owned, B: Owned, C: Owned, D: Owned> is Iterator {
   fn next(edit self) -> Batch<A, B, C, D>? {
+    claim identical(@lanes, old @lanes) and @shown == old @shown
+    claim (result is none) == (old @position >= @lanes.items().size)
+    claim if result is some(batch) {
+      batch.start == old @position and batch.end <= @position and @lanes.is_span(batch)
+    }
+
+    // Of the items that it passes, the batch has exactly those that are shown.
+    claim if result is some(batch) {
+      every i in batch.start..@position {
+        @shown.has(@lanes.kinds()[i]) == (i < batch.end and @lanes.kinds()[i] == batch.items.kind())
+      }
+    }
+
+    // It couldn't be longer.
+    claim if result is some(batch) {
+      @position == @lanes.items().size or @lanes.kinds()[@position] != batch.items.kind()
+    }
+
+    // So a walk that has ended stays ended.
+    claim if result is none { identical(self, old self) }
+    claim never allocates
+
     start = @position
     if start >= @lanes.tags.size { return none }
     kind = @lanes.tags.get(start)
@@ -584,6 +613,11 @@ pub ShownBatches<A: Owned, B: Owned, C: Owned, D: Owned> is Iterator {
 
 // Lends all the items of one kind in `start..end`.
 inline fn Lanes.batch_in(self, kind: Kind, start: Size, end: Size) -> Batch<A, B, C, D> {
+  require start <= end <= @tags.size
+  claim result.start == start and result.end == end and result.items.kind() == kind
+  claim identical(result.listed(), @items()[start..end].filter(item => item.kind() == kind))
+
+  proof range_is_in_lane(self, kind, start, end)
   first = @tags.count_before(kind, start)
   after = @tags.count_before(kind, end)
   items: Item<[A], [B], [C], [D]> = match kind {
@@ -645,6 +679,15 @@ pub spec fn Lanes.is_batch(self, batch: Batch<A, B, C, D>) -> Bool {
   batch.start < batch.end <= @items().size
     and identical(batch.listed(), @items()[batch.start..batch.end])
     and (batch.end == @items().size or @kinds()[batch.end] != batch.items.kind())
+}
+
+// Whether a batch starts and ends at items of its kind, and has just those and the ones between.
+pub spec fn Lanes.is_span(self, batch: Batch<A, B, C, D>) -> Bool {
+  kind = batch.items.kind()
+  batch.start < batch.end <= @items().size
+    and @kinds()[batch.start] == kind
+    and @kinds()[batch.end - 1] == kind
+    and identical(batch.listed(), @items()[batch.start..batch.end].filter(it => it.kind() == kind))
 }
 
 pub spec fn Batch.listed(self) -> [Item<A, B, C, D>] {

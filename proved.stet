@@ -184,3 +184,72 @@ internal fn walk_gives_each_item_once<A: Owned, B: Owned, C: Owned, D: Owned>(
 
   proof_only(identical(walked, lanes.items()))
 }
+
+// The same, with some kinds hidden. No batch could be longer, since the next is of another kind.
+internal fn walk_gives_each_shown_item_once<A: Owned, B: Owned, C: Owned, D: Owned>(
+  lanes: Lanes<A, B, C, D>,
+  hidden: [Kind],
+  extra: Size,
+) -> ProofOnly<Bool> {
+  claim result
+  claim terminates
+
+  var batches = lanes.batches_without(hidden), previous: Kind? = none
+  spec var walked: [Item<A, B, C, D>] = []
+  proof shown_items_grow(lanes, hidden, :a, 0, 0, batches.position)
+  for round in 0..lanes.size() {
+    invariant identical(batches.lanes, lanes) and round <= batches.position
+    invariant every kind: Kind { batches.shown.has(kind) == not hidden.has(kind) }
+    invariant identical(walked, lanes.shown_before(hidden, batches.position))
+    invariant batches.position == lanes.size() or previous != lanes.kinds()[batches.position]
+
+    batch = batches.next() else break
+    if previous == batch.items.kind() { return proof_only(false) }
+    previous = batch.items.kind()
+    proof shown_items_grow(
+      lanes,
+      hidden,
+      batch.items.kind(),
+      batch.start,
+      batch.end,
+      batches.position,
+    )
+    spec walked = walked + batch.listed()
+  }
+
+  for _ in 0..extra {
+    invariant identical(batches.lanes, lanes) and batches.position == lanes.size()
+
+    if batches.next() is not none { return proof_only(false) }
+  }
+
+  proof_only(identical(walked, lanes.items().filter(item => not hidden.has(item.kind()))))
+}
+
+// After any number of steps of both walks, the next gives the same batch.
+internal fn hiding_nothing_is_the_ordinary_walk<A: Owned, B: Owned, C: Owned, D: Owned>(
+  lanes: Lanes<A, B, C, D>,
+  steps: Size,
+) -> ProofOnly<Bool> {
+  claim result
+
+  var ordinary = lanes.batches(), hiding = lanes.batches_without([])
+  for _ in 0..steps {
+    invariant identical(ordinary.lanes, lanes) and identical(hiding.lanes, lanes)
+    invariant ordinary.position == hiding.position and every kind: Kind { hiding.shown.has(kind) }
+
+    _ = ordinary.next()
+    _ = hiding.next()
+  }
+
+  one = ordinary.next()
+  other = hiding.next()
+  proof if one is some(run) and other is some(span) {
+    prove run.items.kind() == lanes.kinds()[run.start] == span.items.kind()
+    prove every i in run.start..run.end { lanes.kinds()[i] == run.items.kind() }
+    prove run.end == span.end
+    full_span_is_batch(lanes, run, span)
+  }
+
+  proof_only(identical(one, other))
+}

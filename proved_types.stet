@@ -99,6 +99,8 @@ fn call_the_rest<A: Owned, B: Owned, C: Owned, D: Owned>(
   // This has the law proved for these types. Without a comment, `--prune` would delete it.
   proof mixed.lanes_keep_the_order(lanes)
   _ = mixed.walk_gives_each_item_once(lanes, items.size)
+  _ = mixed.walk_gives_each_shown_item_once(lanes, items.map(item => item.kind()), items.size)
+  _ = mixed.hiding_nothing_is_the_ordinary_walk(lanes, items.size)
   _ = lanes.is_empty()
   _ = lanes.get(number)
   _ = lanes.locate(number)

@@ -164,9 +164,18 @@ fn Tags.run_end(self, start: Int) -> Int {
 // Returns the first position from `start` on whose tag is of one of these kinds, or else the size.
 pub fn Tags.next_among(self, wanted: KindSet, start: Int) -> Size {
   require 0 <= start <= @size
+  claim start <= result <= @size and (result == @size or wanted.has(@kinds()[result]))
+  claim every i in start..result { not wanted.has(@kinds()[i]) }
 
   var offset = start % width
   for number in start / width..@blocks.size {
+    invariant 0 <= offset < width and number * width + offset == max(start, number * width)
+    invariant every i in start..number * width { not wanted.has(padded(@kinds(), i)) }
+
+    prove every i in number * width..(number + 1) * width {
+      padded(@kinds(), i) == @blocks[number].get(i - number * width)
+    }
+
     // A match among the spare tags is at the size exactly, since they're all alike.
     if @blocks[number].next_among(wanted, offset) is some(found) { return number * width + found }
     offset = 0

@@ -352,6 +352,94 @@ proof fn lane_is_filtered<A: Owned, B: Owned, C: Owned, D: Owned>(
   if end > 0 { lane_is_filtered(lanes, kind, end - 1) }
 }
 
+// The items of one kind in a range of positions are neighbors in their lane.
+proof fn range_is_in_lane<A: Owned, B: Owned, C: Owned, D: Owned>(
+  lanes: Lanes<A, B, C, D>,
+  kind: Kind,
+  start: Int,
+  end: Int,
+) {
+  require 0 <= start <= end <= lanes.kinds().size
+  decreases end
+
+  spec filtered = lanes.items()[start..end].filter(item => item.kind() == kind)
+  spec first = lanes.kinds()[..start].count_of(kind)
+  claim first + filtered.size == lanes.kinds()[..end].count_of(kind) <= lanes.kinds().count_of(kind)
+  claim every i in 0..filtered.size { identical(filtered[i], lanes.lane_item(kind, first + i)) }
+
+  if end > start { range_is_in_lane(lanes, kind, start, end - 1) }
+}
+
+proof fn full_span_is_batch<A: Owned, B: Owned, C: Owned, D: Owned>(
+  lanes: Lanes<A, B, C, D>,
+  run: Batch<A, B, C, D>,
+  span: Batch<A, B, C, D>,
+) {
+  require lanes.is_batch(run), lanes.is_span(span), run.start == span.start, run.end == span.end
+  require every i in run.start..run.end { lanes.kinds()[i] == span.items.kind() }
+  claim identical(run, span)
+
+  run_is_not_filtered(lanes, span.items.kind(), run.start, run.end)
+  listed_one_way(run, span)
+}
+
+proof fn run_is_not_filtered<A: Owned, B: Owned, C: Owned, D: Owned>(
+  lanes: Lanes<A, B, C, D>,
+  kind: Kind,
+  start: Int,
+  end: Int,
+) {
+  require 0 <= start <= end <= lanes.kinds().size,
+    every i in start..end { lanes.kinds()[i] == kind }
+  decreases end
+
+  spec run = lanes.items()[start..end]
+  claim identical(run.filter(item => item.kind() == kind), run)
+
+  if end > start { run_is_not_filtered(lanes, kind, start, end - 1) }
+}
+
+proof fn listed_one_way<A: Owned, B: Owned, C: Owned, D: Owned>(
+  one: Batch<A, B, C, D>,
+  other: Batch<A, B, C, D>,
+) {
+  require one.listed().size > 0, identical(one.listed(), other.listed())
+  claim identical(one.items, other.items)
+
+  prove identical(one.listed()[0], other.listed()[0])
+}
+
+// In this range, the items that aren't hidden are those of one kind before `end`.
+proof fn shown_items_grow<A: Owned, B: Owned, C: Owned, D: Owned>(
+  lanes: Lanes<A, B, C, D>,
+  hidden: [Kind],
+  kind: Kind,
+  start: Int,
+  end: Int,
+  next: Int,
+) {
+  require 0 <= start <= end <= next <= lanes.kinds().size
+  require every i in start..next {
+    (not hidden.has(lanes.kinds()[i])) == (i < end and lanes.kinds()[i] == kind)
+  }
+
+  decreases next
+  claim identical(
+    lanes.shown_before(hidden, next),
+    lanes.shown_before(hidden, start) + lanes.items()[start..end].filter(it => it.kind() == kind),
+  )
+
+  if next > start {
+    shown_items_grow(lanes, hidden, kind, start, min(end, next - 1), next - 1)
+  }
+}
+
+spec fn Lanes.shown_before(self, hidden: [Kind], end: Int) -> [Item<A, B, C, D>] {
+  require 0 <= end <= @kinds().size
+
+  @items()[..end].filter(item => not hidden.has(item.kind()))
+}
+
 // Each item of a lane is at some position, so equal lists of items make equal lanes.
 proof fn lane_follows_items<A: Owned + Equal, B: Owned + Equal, C: Owned + Equal, D: Owned + Equal>(
   one: Lanes<A, B, C, D>,
