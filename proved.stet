@@ -199,7 +199,6 @@ internal fn walk_gives_each_shown_item_once<A: Owned, B: Owned, C: Owned, D: Own
   proof shown_items_grow(lanes, hidden, :a, 0, 0, batches.position)
   for round in 0..lanes.size() {
     invariant identical(batches.lanes, lanes) and round <= batches.position
-    invariant every kind: Kind { batches.shown.has(kind) == not hidden.has(kind) }
     invariant identical(walked, lanes.shown_before(hidden, batches.position))
     invariant batches.position == lanes.size() or previous != lanes.kinds()[batches.position]
 

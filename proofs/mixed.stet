@@ -380,7 +380,6 @@ proof fn full_span_is_batch<A: Owned, B: Owned, C: Owned, D: Owned>(
   claim identical(run, span)
 
   run_is_not_filtered(lanes, span.items.kind(), run.start, run.end)
-  listed_one_way(run, span)
 }
 
 proof fn run_is_not_filtered<A: Owned, B: Owned, C: Owned, D: Owned>(
@@ -399,17 +398,7 @@ proof fn run_is_not_filtered<A: Owned, B: Owned, C: Owned, D: Owned>(
   if end > start { run_is_not_filtered(lanes, kind, start, end - 1) }
 }
 
-proof fn listed_one_way<A: Owned, B: Owned, C: Owned, D: Owned>(
-  one: Batch<A, B, C, D>,
-  other: Batch<A, B, C, D>,
-) {
-  require one.listed().size > 0, identical(one.listed(), other.listed())
-  claim identical(one.items, other.items)
-
-  prove identical(one.listed()[0], other.listed()[0])
-}
-
-// In this range, the items that aren't hidden are those of one kind before `end`.
+// What a step of a walk adds, if it goes from `start` to `next` and gives a batch up to `end`.
 proof fn shown_items_grow<A: Owned, B: Owned, C: Owned, D: Owned>(
   lanes: Lanes<A, B, C, D>,
   hidden: [Kind],
