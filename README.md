@@ -41,6 +41,7 @@ The lanes are `:a` to `:d`, in the order of the type's arguments, and an item is
 | `lane_a()` | Lends the whole lane as a slice, to read or to change in place. | Constant |
 | `replace_a(items)` | Swaps in a new lane and returns the old one. It fails with `WrongLength` unless the lengths match. | Constant |
 | `batches()` | Walks the sequence as slices of one kind, each as long as it can be. | Constant for each batch, plus a step for every 64 items |
+| `batches_without(hidden)` | Does the same, but leaves out the kinds in a list. | Constant for each batch, plus a step for every 64 items, hidden or not |
 | `cut(start, end)` | Takes a range out, and returns it as a sequence. | Moves the items from `start` on. At the very end, that's only the ones that it cuts |
 | `paste(position, piece)` | Takes over another sequence, and puts its items at a position. | Moves the piece and the later items. At the very end, that's only the piece, amortized |
 | `splice(start, end, piece)` | Replaces a range with another sequence, and returns the old items as a sequence. | A cut and a paste |
@@ -49,6 +50,35 @@ The lanes are `:a` to `:d`, in the order of the type's arguments, and an item is
 Each call with `_a` in its name has a `_b`, a `_c` and a `_d` too. `insert`, `count_before` and the `latest` calls require a position from 0 to the size, and so does `paste`. `remove` requires one below the size, and `cut` and `splice` require 0 <= start <= end <= size. Like a List, they panic on any other, even if there's nothing to move. Two sequences are `==` if they have equal items in the same order, and a sequence can be a key if its items can.
 
 A refused replacement lane is dropped, so if its items can't be copied, compare its length with `count` first.
+
+## Hiding some kinds
+`batches_without` takes the kinds to hide, and gives the other items as the same `Batch` type, so one function can draw either walk. It copies nothing, allocates nothing, and leaves the sequence as it was. You can name kinds in any order, name one twice, or name an empty or unused lane.
+
+```stet
+import local/mixed { Batch, Lanes }
+
+fn show(batch: Batch<Int, Text>) {
+  match batch.items {
+    :a(readings) => Console.print("{readings} at {batch.start} to {batch.end}")
+    :b(places) => Console.print(places.join(", "))
+    else => {}
+  }
+}
+
+fn main() {
+  record = Lanes<Int, Text>.of([:b("cellar"), :a(11), :a(12), :b("attic"), :a(24)])
+
+  // cellar, then [11, 12] at 1 to 3, then attic, then [24] at 4 to 5
+  for batch in record.batches() { show(batch) }
+
+  // [11, 12, 24] at 1 to 5
+  for batch in record.batches_without([:b]) { show(batch) }
+}
+```
+
+Positions still count through the whole sequence. A batch's `start` is the position of its first item, and its `end` is one more than the position of its last. Batches are still as long as they can be, so **a batch runs on past hidden items,** as the last one above does. That matters in two ways:
+- `end - start` can be more than the number of items, and item n needn't be at `start + n`. Its position is `position_of(kind, count_before(kind, start) + n)`.
+- The latest hidden item before `start` needn't be the latest for the whole batch. If your drawing code looks up a place or a color that way, don't hide that kind.
 
 ## Editing many items at once
 Use these four in place of a loop of inserts or removals, which moves the later items each time around. A range runs from its start up to, but not including, its end. Cutting through to the end splits a sequence in two, and pasting at the size joins two. They move items and never copy them, so they work for items that can't be copied.
@@ -85,6 +115,8 @@ bench/main.stet times the package beside a plain list of variants. Build it with
 | Read at a random position | 20 ns | 12 ns |
 | Count the batches, when most have one item | 5.6 ms | 1.9 ms |
 
+It times the walk with kinds hidden too. On a slower machine, where the ordinary walk of those million items took 10 ms, it took 20 ms with nothing hidden, 8 ms with one of the three common kinds hidden, and 0.04 ms with all three hidden. So a batch costs about twice what it does in `batches()`, and hidden items cost very little.
+
 bench/drawing/main.stet times a whole job: a drawing list that's edited, searched and walked in each frame. Build it the same way, and give it `1000000 100 100000`. On the same machine those 100 frames take about 1.9 s and 22.5 MB. Nearly half of that time goes on moving a lane's later items for an insert or a removal, which is the price of lending each lane as one slice. The tags take 0.4 MB of the memory, and about 600 bytes in even the shortest sequence.
 
 bench/bulk/main.stet times the bulk edits, and takes the number of items too. With a million rectangles, labels and colors, on a slower machine than the one above, one run gave:
@@ -109,7 +141,8 @@ Pasting a piece of ten items at the end, or cutting one off, takes under 0.4 mic
 - `locate`, `position_of` and `count_before` agree with counting through that list, and return none only for a position or an index that doesn't exist. Translating a position to its index and back gives the same position.
 - The `latest` calls find the nearest earlier item of the kind, and return none only if there is none.
 - Writing an item through a lent lane, or through the latest item, changes that item and no other, and leaves the order alone. If there's no latest item, nothing changes.
-- Batches start at position 0, and each starts where the last one ended, until the sequence ends. Each has exactly the items at its positions, isn't empty, and is followed by the end or by another kind. A whole walk gives every item once, in order, and a walk that has ended stays ended.
+- The ordinary walk's batches start at position 0, and each starts where the last one ended, until the sequence ends. Each has exactly the items at its positions, isn't empty, and is followed by the end or by another kind. A whole walk gives every item once, in order, and a walk that has ended stays ended.
+- A walk with some kinds hidden gives every item of the other kinds once, in order, and no hidden item. Each batch starts at its first item's position and ends just after its last's, and two in a row are never of the same kind. With nothing hidden, it gives the ordinary walk's batches. It never allocates, it leaves the sequence as it was, and once it has ended it stays ended.
 - A replacement lane is accepted exactly when its length matches the tags. It changes only that lane, and returns the old one. A refused one changes nothing, and its `WrongLength` names the lane and gives both lengths.
 - Two sequences are `==` exactly when they have equal items in the same order, whatever edits made them.
 - Given a valid position or range, no call panics, unless memory runs out or a filter's own test panics.
@@ -123,9 +156,9 @@ The proofs go down to the bit operations on the tags, and stop here:
 ## What's only tested
 - A sequence works as a key of a Map or a Set. The `==` that this rests on is proved, but the hashing isn't.
 - A filter's test is asked once about each item of its lane, in order, and about nothing else. A test that has effects, such as counting its calls, has each of its answers followed.
-- The bulk edits' times. test/growth.sh makes millions of edits at the end of ten million items, and some large ones elsewhere, under a limit on CPU time.
+- The times of the bulk edits, and of a walk with kinds hidden. test/growth.sh makes millions of edits at the end of ten million items, some large ones elsewhere, and three such walks, under a limit on CPU time.
 - A position or a range that's out of bounds panics before the call changes anything. That's checked at run time, on every call.
-- An item that can't be copied is dropped exactly once, no bulk edit drops one, and a refused lane drops only its own items.
+- An item that can't be copied is dropped exactly once, no bulk edit or walk drops one, and a refused lane drops only its own items.
 - The compiler refuses to resize a lent lane, to edit a sequence during a walk, or to make an item for an unused lane (test/misuse.sh).
 - The wording of `WrongLength`'s message.
 - Released builds give the right answers, with AVX-512 and without. test/shapes.sh compares their reads, searches, walks, inserts, removals and bulk edits with a plain list, on up to two million items, with runs and gaps of more than 65,536. test/importer.sh checks the drawing load's checksum. A machine only runs the vector instructions that it has.
