@@ -133,24 +133,24 @@ bench/bulk/main.stet times the bulk edits, and takes the number of items too. Wi
 Pasting a piece of ten items at the end, or cutting one off, takes under 0.4 microseconds, whether the sequence grows to ten thousand items or to ten million.
 
 ## What's proved
-- After any pushes, inserts and removals, `get`, `to_list` and `remove` give the items that a plain list of variants would.
+These rules compare a sequence with a plain list of variants that has had the same edits. They hold after any of the edits below, and for a sequence that a cut or a splice returns. They're proved for three sets of item types, and not for every type, as the limits after them explain.
+- After any pushes, inserts and removals, `get`, `to_list` and `remove` give the items that the plain list would.
 - A cut, a paste and a splice leave and return exactly the items that the same edit of that list would, in the same order. Pasting a cut back gives the items that you began with.
-- A filter whose test has no effects leaves that list without the lane's items that fail, returns those in order, and leaves the other lanes as they were.
-- The rules below hold after those edits too, and for a sequence that one returns.
+- A filter takes out just the items of its lane that fail the test, and returns them in order. The rest keep their order, and the other lanes don't change. This is proved for a test that has no effects.
 - Each lane is that list's items of its kind, in the same order.
-- `locate`, `position_of` and `count_before` agree with counting through that list, and return none only for a position or an index that doesn't exist. Translating a position to its index and back gives the same position.
+- `locate`, `position_of` and `count_before` agree with counting through that list. The first two return none exactly when the position or the index doesn't exist. Translating a position to its index and back gives the same position.
 - The `latest` calls find the nearest earlier item of the kind, and return none only if there is none.
 - Writing an item through a lent lane, or through the latest item, changes that item and no other, and leaves the order alone. If there's no latest item, nothing changes.
-- The ordinary walk's batches start at position 0, and each starts where the last one ended, until the sequence ends. Each has exactly the items at its positions, isn't empty, and is followed by the end or by another kind. A whole walk gives every item once, in order, and a walk that has ended stays ended.
-- A walk with some kinds hidden gives every item of the other kinds once, in order, and no hidden item. Each batch starts at its first item's position and ends just after its last's, and two in a row are never of the same kind. With nothing hidden, it gives the ordinary walk's batches. It never allocates, it leaves the sequence as it was, and once it has ended it stays ended.
-- A replacement lane is accepted exactly when its length matches the tags. It changes only that lane, and returns the old one. A refused one changes nothing, and its `WrongLength` names the lane and gives both lengths.
+- `batches()` gives every item once, in order. Each batch has exactly the items from its `start` up to its `end`, isn't empty, and couldn't be longer. A walk that has ended stays ended.
+- `batches_without` gives every item of the kinds that aren't hidden once, in order, and no hidden item. Each batch starts at its first item's position and ends just after its last's, and two in a row are never of the same kind. With nothing hidden, it gives what `batches()` does. It never allocates, it leaves the sequence as it was, and once it has ended it stays ended.
+- A replacement lane is accepted exactly when its length matches the tags. It changes only that lane, and returns the old one. A refused one leaves the sequence as it was, and its `WrongLength` names the lane and gives both lengths.
 - Two sequences are `==` exactly when they have equal items in the same order, whatever edits made them.
 - Given a valid position or range, no call panics, unless memory runs out or a filter's own test panics.
 
-The proofs go down to the bit operations on the tags, and stop here:
-- The generic code is proved for the three sets of item types in proved_types.stet: four lanes of Int; Text, F64, a record and a Map; and two lanes of items that can't be copied, which have no `==` or `to_list`. It isn't proved for every type at once. To rely on a claim at your own types, put a claim on your function that calls the package, and your release has to prove it. It can cite the `pub` laws in proved.stet, as in `proof mixed.translation_comes_back(lanes, position)`.
+The proofs go down to the bit operations on the tags, and have these limits:
+- The three sets of item types are in proved_types.stet. One has four lanes of Int. One has Text, F64, a record and a Map. The last has two lanes of items that can't be copied, and so has no `==` or `to_list`. To rely on a claim at your own types, put a claim on your function that calls the package, and your release has to prove it. It can cite the `pub` laws in proved.stet, as in `proof mixed.translation_comes_back(lanes, position)`.
 - Your release doesn't get the proof that no call panics. So your code that calls the package can have `must only panic explicitly`, but not `must not panic`.
-- They don't rule out a call that never returns.
+- The proofs don't rule out a call that never returns.
 - They're about the source code, and not the machine code or the times above.
 
 ## What's only tested
