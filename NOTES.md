@@ -23,6 +23,8 @@
 17. Hiding a kind for a walk changes nothing in the sequence.
 18. A batch's start is the position of its first item in the whole sequence, and its end is one more than the position of its last, whatever is hidden.
 19. A walk with some kinds hidden takes time at most in proportion to the size of the sequence, and no extra memory that grows with it.
+20. A sequence that one cut or splice leaves with fewer than half of its items holds memory in proportion to the items left, and not to those that it once had. So does the sequence that any cut or splice returns.
+21. Giving memory back never loses, copies or reorders an item, and never changes which sequences are equal or are the same key.
 
 ## Other rules
 - An importer can't interpolate an `Item` or a `Batch` in a string, and has to match it and print what it holds.

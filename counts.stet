@@ -203,6 +203,13 @@ pub fn Counts.pop(edit self) {
   }
 }
 
+pub fn Counts.shrink_to_fit(edit self) {
+  claim identical(self, old self)
+
+  @pages.shrink_to_fit()
+  @sections.shrink_to_fit()
+}
+
 fn table_starting_with(counts: [u16; 4]) -> Table {
   claim every kind in 0..4 {
     every slot in 0..slots {

@@ -253,7 +253,34 @@ pub fn Lanes.remove(edit self, position: Int) -> ignorable Item<A, B, C, D> {
 }
 
 // Takes out the items in `start..end`, and returns them as a sequence. The later ones move down.
+// If that leaves fewer than half of the items, the sequence gives back its spare memory.
 pub fn Lanes.cut(edit self, start: Int, end: Int) -> ignorable Lanes<A, B, C, D> {
+  require 0 <= start <= end <= @size()
+  spec was = (old self).items()
+  claim identical(result.items(), was[start..end])
+  claim identical(@items(), was[..start] + was[end..])
+
+  size_before = @size()
+  piece = @cut_keeping_room(start, end)
+  @shrink_if_under_half(size_before)
+  piece
+}
+
+// Shrinking moves every item that's left. Under half, those are fewer than the edit took out, so it
+// stays within the edit's cost. Lanes that the edit didn't touch may have room from earlier ones.
+fn Lanes.shrink_if_under_half(edit self, size_before: Size) {
+  claim identical(self, old self)
+
+  if 2 * @size() >= size_before { return }
+  @tags.shrink_to_fit()
+  @a.shrink_to_fit()
+  @b.shrink_to_fit()
+  @c.shrink_to_fit()
+  @d.shrink_to_fit()
+}
+
+// Without `inline`, small cuts at the end are measurably slower.
+inline fn Lanes.cut_keeping_room(edit self, start: Int, end: Int) -> Lanes<A, B, C, D> {
   require 0 <= start <= end <= @size()
   spec was = (old self).items()
   claim identical(result.items(), was[start..end])
@@ -304,7 +331,8 @@ fn paste_lane<T: Owned>(edit lane: List<T>, index: Size, take items: List<T>) {
   lane.replace_range(index, index, items)
 }
 
-// Puts another sequence's items in place of those in `start..end`, and returns the old ones.
+// Puts another sequence's items in place of those in `start..end`, and returns the old ones. If
+// that leaves fewer than half as many items, the sequence gives back its spare memory.
 pub fn Lanes.splice(
   edit self,
   start: Int,
@@ -316,8 +344,11 @@ pub fn Lanes.splice(
   claim identical(result.items(), was[start..end])
   claim identical(@items(), was[..start] + (old piece).items() + was[end..])
 
-  replaced = @cut(start, end)
+  // The piece may need the room that the cut leaves, so shrinking waits until it's in.
+  size_before = @size()
+  replaced = @cut_keeping_room(start, end)
   @paste(start, piece)
+  @shrink_if_under_half(size_before)
   replaced
 }
 

@@ -314,6 +314,13 @@ pub fn Tags.paste(edit self, position: Int, piece: Tags) {
   @extend(later, 0, later.size)
 }
 
+pub fn Tags.shrink_to_fit(edit self) {
+  claim identical(self, old self)
+
+  @blocks.shrink_to_fit()
+  @counts.shrink_to_fit()
+}
+
 // Leaves out the nth tag of this kind unless `passed[n]` is true.
 pub fn Tags.filtered(self, kind: Kind, passed: [Bool]) -> Tags {
   require passed.size == @count_before(kind, @size)

@@ -99,3 +99,14 @@ test "a cut gives back the room for many sections of tags" {
     check_edit(take lanes, 3, end, none)
   })
 }
+
+// Giving the room back would move every item, and so make these edits slower.
+test "an edit that leaves half keeps its room, even a splice that first takes out everything" {
+  counting_bytes(() => {
+    untouched = bytes_held(short_with_room(6))
+    var cut = short_with_room(6), spliced = short_with_room(6)
+    cut.cut(3, 6)
+    spliced.splice(0, 6, short_with_room(3))
+    expect bytes_held(take cut) == untouched and bytes_held(take spliced) == untouched
+  })
+}

@@ -169,6 +169,18 @@ test "a cut, a paste and a filter drop nothing, and each ticket is dropped once 
   expect Bin.numbers.sorted() == [1, 2, 3, 4]
 }
 
+test "a cut that gives memory back drops nothing, and can be pasted back" {
+  stubs = List.filled_by(5, n => Stub { kind: Kind.all[n % 2], number: n + 1 })
+  var lanes = tickets_for(stubs)
+  piece = lanes.cut(1, 5)
+  expect read_each(lanes) == stubs[..1] and read_each(piece) == stubs[1..]
+  lanes.paste(1, piece)
+  expect read_each(lanes) == stubs and Bin.numbers == []
+
+  _ = take lanes
+  expect Bin.numbers.sorted() == [1, 2, 3, 4, 5]
+}
+
 test "batches lend every ticket in order, and drop none" (kinds: List<Kind>) {
   model = stubs_for(kinds)
   lanes = tickets_for(model)

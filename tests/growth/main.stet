@@ -17,6 +17,15 @@ fn main() {
     whole.batches_without([:a, :b]).count(),
   ]
 
+  // None of these gives memory back, which would move all the items.
+  before = copy whole
+  for _ in 0..pieces {
+    whole.paste(whole.size(), piece)
+    whole.cut(before.size(), whole.size())
+  }
+
+  if whole != before { panic("pasting and cutting at the end changed the sequence") }
+
   // The size crosses the edge of a section of tags each time.
   edge = whole.size() / 65_536 * 65_536
   rest = whole.cut(edge + 3, whole.size())
