@@ -103,6 +103,23 @@ fn main() {
 
 Unlike a List's `filter`, `filter_a` edits the sequence, and returns the items that *fail*. It asks about each item of its lane once, first to last, before it changes anything. If it removes any, it needs room for a second copy of that lane while it runs.
 
+## Getting memory back
+When a cut or a splice leaves a sequence with fewer than half of the items that it had, the sequence then holds about as much memory as one built afresh from what's left. So does the sequence that any cut or splice returns. Giving the memory back moves the items that are left. They're fewer than the edit took out, so the costs above still hold.
+
+**A sequence that shrinks by single removals or by smaller cuts may keep its room,** however short it gets. The same goes for splices that each leave half or more. To get the memory back, cut out everything, and keep the piece:
+
+```stet
+import local/mixed { Lanes }
+
+fn main() {
+  var record = Lanes<Int, Text>.of(List.filled_by(500_000, n => :a(n)))
+  while record.size() > 10 { record.remove(record.size() - 1) }  // It still has room for 500,000.
+
+  record = record.cut(0, record.size())  // Now it has room for about ten.
+  Console.print("{record.size()}")  // 10
+}
+```
+
 ## Speed
 bench/main.stet times the package beside a plain list of variants. Build it with `stet build bench/main.stet -o tmp/bench`, and run `tmp/bench 1000000`. With a million items of 4 to 32 bytes in random order, one run gave:
 
@@ -135,7 +152,7 @@ Pasting a piece of ten items at the end, or cutting one off, takes under 0.4 mic
 ## What's proved
 These rules compare a sequence with a plain list of variants that has had the same edits. They hold after any of the edits below, and for a sequence that a cut or a splice returns. They're proved for three sets of item types, and not for every type, as the limits after them explain.
 - After any pushes, inserts and removals, `get`, `to_list` and `remove` give the items that the plain list would.
-- A cut, a paste and a splice leave and return exactly the items that the same edit of that list would, in the same order. Pasting a cut back gives the items that you began with.
+- A cut, a paste and a splice leave and return exactly the items that the same edit of that list would, in the same order, whether or not they give memory back. Pasting a cut back gives the items that you began with.
 - A filter takes out just the items of its lane that fail the test, and returns them in order. The rest keep their order, and the other lanes don't change. This is proved for a test that has no effects.
 - Each lane is that list's items of its kind, in the same order.
 - `locate`, `position_of` and `count_before` agree with counting through that list. The first two return none exactly when the position or the index doesn't exist. Translating a position to its index and back gives the same position.
@@ -157,6 +174,7 @@ The proofs go down to the bit operations on the tags, and have these limits:
 - A sequence works as a key of a Map or a Set. The `==` that this rests on is proved, but the hashing isn't.
 - A filter's test is asked once about each item of its lane, in order, and about nothing else. A test that has effects, such as counting its calls, has each of its answers followed.
 - The times of the bulk edits, and of a walk with kinds hidden. test/growth.sh makes millions of edits at the end of ten million items, some large ones elsewhere, and three such walks, under a limit on CPU time.
+- How much memory a sequence holds after a cut or a splice. tests/memory.tests compares its bytes with those of one built afresh, and test/memory.sh keeps hundreds of records that it has cut down from 500,000 items. Both measure native code.
 - A position or a range that's out of bounds panics before the call changes anything. That's checked at run time, on every call.
 - An item that can't be copied is dropped exactly once, no bulk edit or walk drops one, and a refused lane drops only its own items.
 - The compiler refuses to resize a lent lane, to edit a sequence during a walk, or to make an item for an unused lane (test/misuse.sh).
