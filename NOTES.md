@@ -1,7 +1,7 @@
 # Notes
 
 ## Open questions
-- Should a batch run on past hidden items? No case in the ticket has only hidden items between two of one kind. SPEC.md says that batches are "as long as possible without reordering anything", so it does: a1 b2 a3 with b hidden gives one batch, a (1, 3) at 0 to 3. The price is that `end - start` can be more than the number of items, so drawing code that takes item n to be at `start + n` gets the wrong position. The other reading gives a (1) at 0 to 1 and a (3) at 2 to 3.
+None.
 
 ## Rules that must always hold
 1. Reading by position gives me what a plain list of variants would, after any edits.
