@@ -11,8 +11,9 @@ stet new "$work/user" tool empty
 cd "$work/user"
 rm -rf src/*.tests test
 stet add "$package" local/mixed
-for file in main.stet plain.stet; do
-  sed 's|^import mixed|import local/mixed|' "$package/tests/shapes/$file" > "src/$file"
+for file in shapes/main.stet helpers/numbers.stet helpers/plain.stet; do
+  sed -e 's|^import mixed|import local/mixed|' -e 's|^import /tests/helpers/|import ./|' \
+    "$package/tests/$file" > "src/${file##*/}"
 done
 
 stet release -o out/wide

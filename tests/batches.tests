@@ -1,14 +1,6 @@
-import mixed { Batch, Kind, Lanes }
-import ./model { Sample, SampleItem, Steps, item_of, run }
-
-pub fn items_of(batch: Batch<Int, Text, Int, List<Int>>) -> List<SampleItem> {
-  match batch.items {
-    :a(values) => values.map(value => SampleItem.a(value))
-    :b(values) => values.map(value => SampleItem.b(value))
-    :c(values) => values.map(value => SampleItem.c(value))
-    :d(values) => values.map(value => SampleItem.d(value))
-  }
-}
+import mixed { Kind, Lanes }
+import ./helpers/model { Steps, run }
+import ./helpers/samples { Sample, SampleItem, item_of, items_of }
 
 test "batches give every item in order, and none could be longer" (steps: Steps) {
   (lanes, model) = run(steps)

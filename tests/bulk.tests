@@ -1,20 +1,9 @@
-// Edits of many items at once. model.tests also makes them among its generated steps, so the other
-// files try every call on their results.
+// Edits of many items at once. helpers/model.tests also makes them among its generated steps, so
+// the other files try every call on their results.
 import mixed { Kind, Lanes, Location, WrongLength }
-import ./model { Sample, SampleItem, Steps, filter_items, is_of, range_in, run }
-import ./shapes/plain { Numbers, numbered }
-
-// In these, "a1" is an item of the first kind with the value 1.
-pub fn sequence(text: Str) -> Numbers {
-  Numbers.of(
-    text.words().map(
-      word => numbered(
-        Kind.from_name(word[..1]) else panic("no such kind"),
-        word[1..].to_int() else panic("no number"),
-      )
-    )
-  )
-}
+import ./helpers/model { Steps, range_in, run }
+import ./helpers/numbers { Numbers, sequence }
+import ./helpers/samples { Sample, SampleItem, filter_items, is_of }
 
 fn example() -> Numbers { sequence("a1 b2 b3 a4 c5 a6 b7") }
 

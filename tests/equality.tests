@@ -1,5 +1,6 @@
 import mixed { Kind, Lanes }
-import ./model { Sample, SampleItem, Steps, item_of, run }
+import ./helpers/model { Steps, run }
+import ./helpers/samples { Sample, SampleItem, item_of }
 
 // Makes the sequence by another route than `of`: from its end, and among items that are then
 // removed.

@@ -1,9 +1,9 @@
 // Walks with some kinds hidden. uncopyable.tests has one too.
 import mixed { Kind, Lanes }
-import ./batches { items_of }
-import ./bulk { sequence }
-import ./model { SampleItem, Steps, is_of, run }
-import ./shapes/plain { Copied, Numbers, copied, numbered, plain_batches, ways_to_hide }
+import ./helpers/model { Steps, run }
+import ./helpers/numbers { Numbers, numbered, sequence }
+import ./helpers/plain { Copied, copied, plain_batches, ways_to_hide }
+import ./helpers/samples { SampleItem, is_of, items_of }
 
 fn example() -> Numbers { sequence("a1 a2 b3 c4 c5 a6 d7 b8") }
 

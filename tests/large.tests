@@ -1,7 +1,8 @@
 // Compares every call with a plain list on long sequences, since generated steps stay short.
 import mixed { Kind }
 import random
-import ./shapes/plain { Numbers, Pattern, numbered, plain_list, run_starts, walk, wrong_lookups }
+import ./helpers/numbers { Numbers, numbered }
+import ./helpers/plain { Pattern, plain_list, run_starts, walk, wrong_lookups }
 
 fn compare_after_edits(seed: Int, pattern: Pattern, size: Int, stride: Int) {
   var rng = random.new(seed)

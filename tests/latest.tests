@@ -1,5 +1,6 @@
 import mixed { Kind, Lanes, Location }
-import ./model { Sample, SampleItem, Steps, is_of, item_of, run }
+import ./helpers/model { Steps, run }
+import ./helpers/samples { Sample, SampleItem, is_of, item_of }
 
 fn latest_item(lanes: Sample, kind: Kind, position: Int) -> SampleItem? {
   match kind {

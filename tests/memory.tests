@@ -2,7 +2,7 @@
 import mixed { Kind }
 import runtime
 import tasks
-import ./shapes/plain { Numbers, numbered }
+import ./helpers/numbers { Numbers, numbered }
 
 // The runtime only counts single bytes in work that has a limit on memory.
 fn counting_bytes(work: fn()) {

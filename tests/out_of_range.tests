@@ -2,7 +2,7 @@ import mixed { Kind }
 import runtime
 import sim
 import tasks
-import ./model { Sample, item_of }
+import ./helpers/samples { Sample, item_of }
 
 type Call =
   | insert

@@ -1,5 +1,6 @@
 import mixed { Item, Kind, Lanes }
-import ./model { Sample, SampleItem, Steps, is_of, item_of, run }
+import ./helpers/model { Steps, run }
+import ./helpers/samples { Sample, SampleItem, is_of, item_of }
 
 fn copy_at(lanes: Sample, position: Int) -> SampleItem? {
   match try lanes.get(position) {

@@ -1,5 +1,6 @@
 import mixed { Kind, Lanes, Location }
-import ./model { Steps, is_of, run }
+import ./helpers/model { Steps, run }
+import ./helpers/samples { is_of }
 
 test "positions and indexes translate both ways" (steps: Steps) {
   (lanes, model) = run(steps)

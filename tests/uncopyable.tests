@@ -1,7 +1,7 @@
 // Items that can't be copied. Each reports when it's dropped, so these tests also notice one that's
 // lost, or dropped twice.
 import mixed { Item, Kind, Lanes, WrongLength }
-import ./model { range_in }
+import ./helpers/model { range_in }
 
 port Bin {
   discard(number: Int)

@@ -1,5 +1,6 @@
 import mixed { Kind, WrongLength }
-import ./model { Sample, SampleItem, Steps, is_of, item_of, run }
+import ./helpers/model { Steps, run }
+import ./helpers/samples { Sample, SampleItem, is_of, item_of }
 
 fn lane_items(lanes: Sample, kind: Kind) -> List<SampleItem> {
   match kind {

@@ -2,7 +2,7 @@
 // way to cut them. It fails if the wrong items are left, or if they take too much memory.
 import mixed { Kind }
 import runtime
-import /tests/shapes/plain { Numbers, numbered }
+import /tests/helpers/numbers { Numbers, numbered }
 
 const long = 500_000
 

@@ -2,9 +2,9 @@
 // counts. test/shapes.sh releases it, so that it runs the real vector instructions.
 import mixed { Kind }
 import random { Rng }
-import ./plain {
-  Numbered, Numbers, Pattern, numbered, plain_list, run_starts, walk, wrong_hidden_walks,
-  wrong_lookups,
+import /tests/helpers/numbers { Numbered, Numbers, numbered, value_of }
+import /tests/helpers/plain {
+  Pattern, plain_list, run_starts, walk, wrong_hidden_walks, wrong_lookups,
 }
 
 // The number of items that one set of 16-bit counts covers.
@@ -49,11 +49,6 @@ fn Shape.items(self, edit rng: Rng) -> List<Numbered> {
       items
     }
   }
-}
-
-fn value_of(item: Numbered) -> Int {
-  (:a(value) | :b(value) | :c(value) | :d(value)) = item
-  value
 }
 
 fn item_at(lanes: Numbers, position: Int) -> Numbered? {

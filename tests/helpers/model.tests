@@ -1,10 +1,8 @@
 // Runs generated edits on both the package and a plain list of variants, for other tests to
 // compare.
 
-import mixed { Item, Kind, Lanes }
-
-pub type Sample = Lanes<Int, Text, Int, List<Int>>
-pub type SampleItem = Item<Int, Text, Int, List<Int>>
+import mixed { Kind }
+import ./samples { Sample, SampleItem, filter_items, is_of, item_of }
 
 // Each step repeats, since single items would seldom fill a block of tags. A place is taken modulo
 // the size.
@@ -21,17 +19,6 @@ pub type Step =
 
 pub type Steps = List<Step> where it.size <= 12
 
-pub fn item_of(kind: Kind, serial: Int) -> SampleItem {
-  match kind {
-    :a => :a(serial)
-    :b => :b("{serial}")
-    :c => :c(serial)
-    :d => :d([serial])
-  }
-}
-
-pub fn is_of(item: SampleItem, kind: Kind) -> Bool { item.name == kind.name }
-
 pub fn range_in(size: Int, place: u16, length: Int) -> (Int, Int) {
   start = Int(place) % (size + 1)
   (start, min(start + length, size))
@@ -46,19 +33,6 @@ pub fn passes(item: SampleItem, pattern: u16) -> Bool {
   }
 
   ((pattern >> (serial % 16)) & 1) == 1
-}
-
-pub fn filter_items(
-  edit lanes: Sample,
-  kind: Kind,
-  keep: fn(SampleItem) -> Bool,
-) -> List<SampleItem> {
-  match kind {
-    :a => lanes.filter_a(value => keep(:a(value))).map(value => SampleItem.a(value))
-    :b => lanes.filter_b(value => keep(:b(value))).map(value => SampleItem.b(value))
-    :c => lanes.filter_c(value => keep(:c(value))).map(value => SampleItem.c(value))
-    :d => lanes.filter_d(value => keep(:d(value))).map(value => SampleItem.d(value))
-  }
 }
 
 // Every item is different, so two that changed places would be noticed.

@@ -1,21 +1,10 @@
 // Makes long plain lists, and compares a sequence with one. It isn't a .tests file because a
 // released program uses it too.
-import mixed { Batch, Item, Kind, Lanes, Location }
+import mixed { Batch, Kind, Location }
 import random { Rng }
-
-pub type Numbers = Lanes<Int, Int, Int, Int>
-pub type Numbered = Item<Int, Int, Int, Int>
+import ./numbers { Numbered, Numbers, numbered }
 
 pub type Pattern = drawing | uniform | one_kind(Kind) | long_runs
-
-pub fn numbered(kind: Kind, serial: Int) -> Numbered {
-  match kind {
-    :a => :a(serial)
-    :b => :b(serial)
-    :c => :c(serial)
-    :d => :d(serial)
-  }
-}
 
 // Returns the kind and the length of a run of items.
 fn next_run(edit rng: Rng, pattern: Pattern) -> (Kind, Int) {
