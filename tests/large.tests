@@ -2,7 +2,7 @@
 import mixed { Kind }
 import random
 import ./helpers/numbers { Numbers, numbered }
-import ./helpers/plain { Pattern, plain_list, run_starts, walk, wrong_lookups }
+import ./helpers/plain { Pattern, copied, plain_batches, plain_list, wrong_lookups }
 
 fn compare_after_edits(seed: Int, pattern: Pattern, size: Int, stride: Int) {
   var rng = random.new(seed)
@@ -26,7 +26,7 @@ fn compare_after_edits(seed: Int, pattern: Pattern, size: Int, stride: Int) {
   expect lanes.to_list() == model
   expect lanes == Numbers.of(model)
   expect wrong_lookups(lanes, model, stride) == []
-  expect walk(lanes) == (model, run_starts(model))
+  expect lanes.batches().map(copied) == plain_batches(model, [])
 }
 
 test "a long sequence matches a plain list" {

@@ -64,27 +64,6 @@ pub fn wrong_lookups(lanes: Numbers, model: [Numbered], stride: Int) -> List<Tex
   wrong
 }
 
-// Returns the items of the batches, and the position where each batch starts.
-pub fn walk(lanes: Numbers) -> (List<Numbered>, List<Int>) {
-  var items = List<Numbered>(), starts = List<Int>()
-  for batch in lanes.batches() {
-    starts.push(batch.start)
-    (:a(values) | :b(values) | :c(values) | :d(values)) = batch.items
-    for value in values { items.push(numbered(batch.items.kind(), value)) }
-  }
-
-  (items, starts)
-}
-
-pub fn run_starts(model: [Numbered]) -> List<Int> {
-  var starts = List<Int>()
-  for position, item in model {
-    if position == 0 or item.kind() != model[position - 1].kind() { starts.push(position) }
-  }
-
-  starts
-}
-
 // A batch, with its items copied out.
 pub data Copied { start: Int, end: Int, items: List<Numbered> }
 
@@ -94,7 +73,8 @@ pub fn copied(batch: Batch<Int, Int, Int, Int>) -> Copied {
   Copied { start: batch.start, end: batch.end, items }
 }
 
-// Each item that's shown joins the last batch if that's of its kind, and otherwise starts one.
+// The model of both walks. Each item that's shown joins the last batch if that's of its kind, and
+// otherwise starts one.
 pub fn plain_batches(model: [Numbered], hidden: [Kind]) -> List<Copied> {
   var batches = List<Copied>()
   for position, item in model {

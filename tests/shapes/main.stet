@@ -4,7 +4,7 @@ import mixed { Kind }
 import random { Rng }
 import /tests/helpers/numbers { Numbered, Numbers, numbered, value_of }
 import /tests/helpers/plain {
-  Pattern, plain_list, run_starts, walk, wrong_hidden_walks, wrong_lookups,
+  Pattern, copied, plain_batches, plain_list, wrong_hidden_walks, wrong_lookups,
 }
 
 // The number of items that one set of 16-bit counts covers.
@@ -82,7 +82,7 @@ fn wrong_answers(lanes: Numbers, model: [Numbered]) -> List<Text> {
   }
 
   if lanes.to_list() != model { wrong.push("to_list") }
-  if walk(lanes) != (copy model, run_starts(model)) { wrong.push("batches") }
+  if lanes.batches().map(copied) != plain_batches(model, []) { wrong.push("batches") }
   if not Set.of([Numbers.of(model)]).has(lanes) { wrong.push("use as a key") }
   wrong
 }
