@@ -4,17 +4,9 @@ import mixed { Kind, Lanes, Location, WrongLength }
 import ./helpers/model { Steps, range_in, run }
 import ./helpers/numbers { Numbers, sequence }
 import ./helpers/samples { Sample, SampleItem, filter_items, is_of }
+import ./helpers/stubs { batch_text }
 
 fn example() -> Numbers { sequence("a1 b2 b3 a4 c5 a6 b7") }
-
-fn batches_of(lanes: Numbers) -> Text {
-  lanes.batches()
-    .map(batch => {
-      (:a(values) | :b(values) | :c(values) | :d(values)) = batch.items
-      "{batch.items.kind().name}{values}"
-    })
-    .join(" ")
-}
 
 test "a cut leaves two sequences that can be read at once" {
   var lanes = example()
@@ -32,7 +24,14 @@ test "pasted items join their neighbors' batches" {
   var lanes = example()
   lanes.paste(1, sequence("a8 b9"))
   expect lanes == sequence("a1 a8 b9 b2 b3 a4 c5 a6 b7")
-  expect batches_of(lanes) == "a[1, 8] b[9, 2, 3] a[4] c[5] a[6] b[7]"
+  expect lanes.batches().map(batch_text) == [
+    "a [1, 8] at 0 to 2",
+    "b [9, 2, 3] at 2 to 5",
+    "a [4] at 5 to 6",
+    "c [5] at 6 to 7",
+    "a [6] at 7 to 8",
+    "b [7] at 8 to 9",
+  ]
 }
 
 test "pasting at the size joins two sequences" {
@@ -45,7 +44,7 @@ test "a splice returns the old items, and changes the lanes' lengths" {
   var lanes = example()
   expect lanes.splice(3, 6, sequence("b8")) == sequence("a4 c5 a6")
   expect lanes == sequence("a1 b2 b3 b8 b7")
-  expect batches_of(lanes) == "a[1] b[2, 3, 8, 7]"
+  expect lanes.batches().map(batch_text) == ["a [1] at 0 to 1", "b [2, 3, 8, 7] at 1 to 5"]
   expect lanes.replace_a([10, 40, 60]) fails WrongLength { expected: 1, given: 3, .. }
   expect lanes.replace_a([10]) == [1]
 }
@@ -107,7 +106,8 @@ test "a filter asks about its lane in order, and returns the items that fail" {
 test "filtering out what's between two batches joins them" {
   var lanes = example()
   expect lanes.filter_c(_ => false) == [5]
-  expect batches_of(lanes) == "a[1] b[2, 3] a[4, 6] b[7]"
+  expect lanes.batches().map(batch_text)
+    == ["a [1] at 0 to 1", "b [2, 3] at 1 to 3", "a [4, 6] at 3 to 5", "b [7] at 5 to 6"]
 }
 
 test "a filter of an empty or an unused lane asks nothing, and changes nothing" {

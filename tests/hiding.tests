@@ -4,14 +4,12 @@ import ./helpers/model { Steps, run }
 import ./helpers/numbers { Numbers, numbered, sequence }
 import ./helpers/plain { Copied, copied, plain_batches, ways_to_hide }
 import ./helpers/samples { SampleItem, is_of, items_of }
+import ./helpers/stubs { batch_text }
 
 fn example() -> Numbers { sequence("a1 a2 b3 c4 c5 a6 d7 b8") }
 
 fn shown(lanes: Numbers, hidden: [Kind]) -> List<Text> {
-  lanes.batches_without(hidden).map(batch => {
-    (:a(values) | :b(values) | :c(values) | :d(values)) = batch.items
-    "{batch.items.kind().name} {values} at {batch.start} to {batch.end}"
-  })
+  lanes.batches_without(hidden).map(batch_text)
 }
 
 test "a hidden kind is left out, but still counts for positions, and stays in the sequence" {

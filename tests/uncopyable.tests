@@ -2,12 +2,17 @@
 // lost, or dropped twice.
 import mixed { Item, Kind, Lanes, WrongLength }
 import ./helpers/model { range_in }
+import ./helpers/stubs { Serial, batch_text }
 
 port Bin {
   discard(number: Int)
 }
 
 unique type Ticket { number: Int } cleanup Bin.discard(number)
+
+Ticket is Serial {
+  fn serial(self) -> Int { @number }
+}
 
 type FakeBin { numbers: List<Int> = [] }
 
@@ -193,13 +198,6 @@ test "batches lend every ticket in order, and drop none" (kinds: List<Kind>) {
   expect Bin.numbers == []
 }
 
-fn shown_tickets(lanes: Lanes<Ticket, Ticket>, hidden: [Kind]) -> List<Text> {
-  lanes.batches_without(hidden).map(batch => {
-    (:a(tickets) | :b(tickets)) = batch.items else panic("a spare lane has a batch")
-    "{batch.items.kind().name} {tickets.map(it => it.number)} at {batch.start} to {batch.end}"
-  })
-}
-
 test "a walk with a kind or a spare lane hidden lends the other tickets, and drops none" {
   lanes = Lanes<Ticket, Ticket>.of([
     :a(Ticket { number: 1 }),
@@ -207,8 +205,8 @@ test "a walk with a kind or a spare lane hidden lends the other tickets, and dro
     :b(Ticket { number: 3 }),
   ])
 
-  expect shown_tickets(lanes, [:c]) == ["a [1, 2] at 0 to 2", "b [3] at 2 to 3"]
-  expect shown_tickets(lanes, [:a]) == ["b [3] at 2 to 3"]
+  expect lanes.batches_without([:c]).map(batch_text) == ["a [1, 2] at 0 to 2", "b [3] at 2 to 3"]
+  expect lanes.batches_without([:a]).map(batch_text) == ["b [3] at 2 to 3"]
   expect Bin.numbers == []
 
   _ = take lanes
