@@ -3,8 +3,8 @@
 import mixed { Kind, Lanes, Location, WrongLength }
 import ./helpers/model { Steps, range_in, run }
 import ./helpers/numbers { Numbers, sequence }
-import ./helpers/samples { Sample, SampleItem, filter_items, is_of }
-import ./helpers/stubs { batch_text }
+import ./helpers/samples { Sample, SampleItem, is_of, item_of }
+import ./helpers/stubs { batch_text, filter_items }
 
 fn example() -> Numbers { sequence("a1 b2 b3 a4 c5 a6 b7") }
 
@@ -128,8 +128,8 @@ test "a filter follows each answer, and leaves the other lanes alone" (
   (start, model) = run(steps)
   answers = List.filled_by(model.size, turn => ((pattern >> (turn % 64)) & 1) == 1)
   var lanes = copy start, asked = List<SampleItem>()
-  removed = filter_items(edit lanes, kind, item => {
-    asked.push(item)
+  removed = filter_items(edit lanes, kind, serial => {
+    asked.push(item_of(kind, serial))
     answers[asked.size - 1]
   })
 

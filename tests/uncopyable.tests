@@ -1,8 +1,8 @@
 // Items that can't be copied. Each reports when it's dropped, so these tests also notice one that's
 // lost, or dropped twice.
-import mixed { Item, Kind, Lanes, WrongLength }
-import ./helpers/model { range_in }
-import ./helpers/stubs { Serial, batch_text }
+import mixed { Kind, Lanes, WrongLength }
+import ./helpers/model { Step, Trial }
+import ./helpers/stubs { Serial, Stub, batch_text, lanes_for, read_each, stubs_for }
 
 port Bin {
   discard(number: Int)
@@ -11,6 +11,7 @@ port Bin {
 unique type Ticket { number: Int } cleanup Bin.discard(number)
 
 Ticket is Serial {
+  fn with_serial(serial: Int) -> Ticket { Ticket { number: serial } }
   fn serial(self) -> Int { @number }
 }
 
@@ -23,39 +24,8 @@ FakeBin is Bin {
 with Bin = FakeBin {}
 
 type Tickets = Lanes<Ticket, Ticket, Ticket, Ticket>
-type TicketItem = Item<Ticket, Ticket, Ticket, Ticket>
 
-// What the plain list holds in place of a ticket.
-data Stub { kind: Kind, number: Int }
-
-fn ticket_for(stub: Stub) -> TicketItem {
-  ticket = Ticket { number: stub.number }
-  match stub.kind {
-    :a => :a(ticket)
-    :b => :b(ticket)
-    :c => :c(ticket)
-    :d => :d(ticket)
-  }
-}
-
-fn stub_of(item: TicketItem) -> Stub {
-  (:a(ticket) | :b(ticket) | :c(ticket) | :d(ticket)) = item
-  Stub { kind: item.kind(), number: ticket.number }
-}
-
-fn stubs_for(kinds: [Kind]) -> List<Stub> {
-  List.filled_by(kinds.size, number => Stub { kind: kinds[number], number })
-}
-
-fn tickets_for(stubs: [Stub]) -> Tickets { Tickets.of(stubs.map(ticket_for)) }
-
-fn read_each(lanes: Tickets) -> List<Stub> {
-  List.filled_by(lanes.size(), position => {
-    item = lanes.get(position) else panic("no item")
-    (:a(ticket) | :b(ticket) | :c(ticket) | :d(ticket)) = item
-    Stub { kind: item.kind(), number: ticket.number }
-  })
-}
+fn tickets_for(stubs: [Stub]) -> Tickets { lanes_for(stubs) }
 
 // Offers new tickets with these numbers, and returns the ones that they replaced.
 fn offer(edit lanes: Tickets, kind: Kind, numbers: [Int]) -> List<Ticket> {
@@ -68,86 +38,19 @@ fn offer(edit lanes: Tickets, kind: Kind, numbers: [Int]) -> List<Ticket> {
   }
 }
 
-fn filter_tickets(edit lanes: Tickets, kind: Kind, keep: fn(Int) -> Bool) -> List<Ticket> {
-  match kind {
-    :a => lanes.filter_a(ticket => keep(ticket.number))
-    :b => lanes.filter_b(ticket => keep(ticket.number))
-    :c => lanes.filter_c(ticket => keep(ticket.number))
-    :d => lanes.filter_d(ticket => keep(ticket.number))
-  }
-}
+test "edits move each ticket, and drop none" (kinds: List<Kind>, steps: List<Step>) {
+  var trial = Trial<Ticket, Ticket, Ticket, Ticket>.of(kinds), dropped = List<Int>()
+  for step in steps {
+    var taken = trial.take_step(step)
+    expect Bin.numbers == dropped
 
-// Each bit of the pattern decides for one number in 8.
-fn passes(number: Int, pattern: u8) -> Bool { ((pattern >> (number % 8)) & 1) == 1 }
-
-// A place is taken modulo the size.
-type Edit =
-  | push(Kind)
-  | insert(Kind, u8)
-  | remove(u8)
-  | move_range(u8, u8, u8)
-  | splice(u8, u8, List<Kind>)
-  | filter(Kind, u8)
-
-test "edits move each ticket, and drop none" (kinds: List<Kind>, edits: List<Edit>) {
-  var model = stubs_for(kinds), issued = kinds.size, removed_numbers = List<Int>()
-  var lanes = tickets_for(model)
-  for step in edits {
-    match step {
-      :push(kind) => {
-        model.push(Stub { kind, number: issued })
-        lanes.push(ticket_for(Stub { kind, number: issued }))
-        issued += 1
-      }
-      :insert(kind, place) => {
-        position = Int(place) % (model.size + 1)
-        model.insert(position, Stub { kind, number: issued })
-        lanes.insert(position, ticket_for(Stub { kind, number: issued }))
-        issued += 1
-      }
-      :remove(place) => if not model.is_empty() {
-        position = Int(place) % model.size
-        removed = lanes.remove(position)
-        expect stub_of(removed) == model.remove(position)
-        expect Bin.numbers == removed_numbers
-        removed_numbers.push(stub_of(removed).number)
-      }
-      :move_range(place, length, target) => {
-        (start, end) = range_in(model.size, place, length)
-        piece = lanes.cut(start, end)
-        stubs = copy model[start..end]
-        model.remove_range(start, end)
-        expect read_each(piece) == stubs and read_each(lanes) == model
-
-        position = Int(target) % (model.size + 1)
-        lanes.paste(position, piece)
-        model = model[..position] + stubs + model[position..]
-      }
-      :splice(place, length, new_kinds) => {
-        (start, end) = range_in(model.size, place, length)
-        stubs = List.filled_by(new_kinds.size, n => Stub { kind: new_kinds[n], number: issued + n })
-        issued += stubs.size
-        var replaced = lanes.splice(start, end, tickets_for(stubs))
-        expect read_each(replaced) == model[start..end]
-        expect Bin.numbers == removed_numbers
-        model = model[..start] + stubs + model[end..]
-        while not replaced.is_empty() { removed_numbers.push(stub_of(replaced.remove(0)).number) }
-      }
-      :filter(kind, pattern) => {
-        leaving = model.filter(stub => stub.kind == kind and not passes(stub.number, pattern))
-        removed = filter_tickets(edit lanes, kind, number => passes(number, pattern))
-        expect removed.map(ticket => Stub { kind, number: ticket.number }) == leaving
-        expect Bin.numbers == removed_numbers
-        model.retain(stub => not leaving.has(stub))
-        for ticket in take removed { removed_numbers.push(ticket.number) }
-      }
-    }
-
-    expect read_each(lanes) == model
-    expect Bin.numbers == removed_numbers
+    dropped.append(read_each(taken).map(stub => stub.serial))
+    while not taken.is_empty() { _ = taken.remove(0) }
+    expect Bin.numbers == dropped
   }
 
-  _ = take lanes
+  issued = trial.issued
+  _ = take trial
   expect Bin.numbers.sorted() == List.filled_by(issued, number => number)
 }
 
@@ -175,7 +78,7 @@ test "a cut, a paste and a filter drop nothing, and each ticket is dropped once 
 }
 
 test "a cut that gives memory back drops nothing, and can be pasted back" {
-  stubs = List.filled_by(5, n => Stub { kind: Kind.all[n % 2], number: n + 1 })
+  stubs = List.filled_by(5, n => Stub { kind: Kind.all[n % 2], serial: n + 1 })
   var lanes = tickets_for(stubs)
   piece = lanes.cut(1, 5)
   expect read_each(lanes) == stubs[..1] and read_each(piece) == stubs[1..]
@@ -191,7 +94,7 @@ test "batches lend every ticket in order, and drop none" (kinds: List<Kind>) {
   lanes = tickets_for(model)
   walked = lanes.batches().map(batch => {
     (:a(tickets) | :b(tickets) | :c(tickets) | :d(tickets)) = batch.items
-    tickets.map(ticket => Stub { kind: batch.items.kind(), number: ticket.number })
+    tickets.map(ticket => Stub { kind: batch.items.kind(), serial: ticket.number })
   })
 
   expect walked == model.chunks_by(stub => stub.kind).map(run => copy run)
@@ -216,12 +119,12 @@ test "a walk with a kind or a spare lane hidden lends the other tickets, and dro
 test "an accepted lane hands back the old tickets, and drops none" (kinds: List<Kind>, kind: Kind) {
   model = stubs_for(kinds)
   var lanes = tickets_for(model)
-  numbers = model.filter(stub => stub.kind == kind).map(stub => stub.number)
+  numbers = model.filter(stub => stub.kind == kind).map(stub => stub.serial)
 
   replaced = offer(edit lanes, kind, numbers.map(number => -1 - number))
   expect replaced.map(ticket => ticket.number) == numbers
   expect read_each(lanes) == model.map(stub => if stub.kind == kind {
-    Stub { kind, number: -1 - stub.number }
+    Stub { kind, serial: -1 - stub.serial }
   } else {
     stub
   })

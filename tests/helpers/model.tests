@@ -1,8 +1,8 @@
-// Runs generated edits on both the package and a plain list of variants, for other tests to
-// compare.
+// Runs generated edits on both the package and a plain list, for other tests to compare.
 
-import mixed { Kind }
-import ./samples { Sample, SampleItem, filter_items, is_of, item_of }
+import mixed { Kind, Lanes }
+import ./samples { Sample, SampleItem, item_of }
+import ./stubs { Serial, Stub, filter_items, item_for, lanes_for, read_each, stubs_for }
 
 // Each step repeats, since single items would seldom fill a block of tags. A place is taken modulo
 // the size.
@@ -25,68 +25,90 @@ pub fn range_in(size: Int, place: u16, length: Int) -> (Int, Int) {
 }
 
 // Each bit of the pattern decides for one serial number in 16.
-pub fn passes(item: SampleItem, pattern: u16) -> Bool {
-  serial = match item {
-    :a(value) | :c(value) => value
-    :b(text) => text.to_int() else panic("not a serial number")
-    :d(values) => values[0]
-  }
+fn passes(serial: Int, pattern: u16) -> Bool { ((pattern >> (serial % 16)) & 1) == 1 }
 
-  ((pattern >> (serial % 16)) & 1) == 1
+// A sequence, and the plain list that it should match. `issued` counts the items made so far. Each
+// has its own serial number, so two that changed places would be noticed.
+pub data Trial<A: Serial, B: Serial, C: Serial, D: Serial> {
+  lanes: Lanes<A, B, C, D>,
+  model: List<Stub>,
+  issued: Int,
 }
 
-// Every item is different, so two that changed places would be noticed.
-pub fn run(steps: Steps) -> (Sample, List<SampleItem>) {
-  var lanes = Sample.new(), model = List<SampleItem>(), serial = 0
-  for step in steps {
-    match step {
-      :push(kind, repeats) => for _ in 0..repeats {
-        serial += 1
-        lanes.push(item_of(kind, serial))
-        model.push(item_of(kind, serial))
-      }
-      :insert(kind, place, repeats) => for _ in 0..repeats {
-        serial += 1
-        position = Int(place) % (model.size + 1)
-        lanes.insert(position, item_of(kind, serial))
-        model.insert(position, item_of(kind, serial))
-      }
-      :remove(place, repeats) => for _ in 0..min(repeats, model.size) {
-        position = Int(place) % model.size
-        expect lanes.remove(position) == model.remove(position)
-      }
-      :move_range(place, length, target) => {
-        (start, end) = range_in(model.size, place, length)
-        piece = lanes.cut(start, end)
-        items = copy model[start..end]
-        model.remove_range(start, end)
-        expect piece.to_list() == items and lanes.to_list() == model
+pub fn Trial.of(kinds: [Kind]) -> Trial<A, B, C, D> {
+  model = stubs_for(kinds)
+  Trial { lanes: lanes_for(model), model, issued: kinds.size }
+}
 
-        position = Int(target) % (model.size + 1)
-        lanes.paste(position, piece)
-        model = model[..position] + items + model[position..]
-      }
-      // The later steps and the test then use a sequence that a cut returned.
-      :keep_range(place, length) => {
-        (start, end) = range_in(model.size, place, length)
-        lanes = lanes.cut(start, end)
-        model = copy model[start..end]
-      }
-      :splice(place, length, kinds) => {
-        (start, end) = range_in(model.size, place, length)
-        items = List.filled_by(kinds.size, n => item_of(kinds[n], serial + 1 + n))
-        serial += items.size
-        expect lanes.splice(start, end, Sample.of(items)).to_list() == model[start..end]
-        model = model[..start] + items + model[end..]
-      }
-      :filter(kind, pattern) => {
-        stays = model.filter(item => not is_of(item, kind) or passes(item, pattern))
-        leaves = model.filter(item => is_of(item, kind) and not passes(item, pattern))
-        expect filter_items(edit lanes, kind, item => passes(item, pattern)) == leaves
-        model = stays
-      }
+fn Trial.issue(edit self, kinds: [Kind]) -> List<Stub> {
+  @issued += kinds.size
+  stubs_for(kinds, @issued - kinds.size)
+}
+
+// Takes a step in both, and compares them. It drops no item, and returns those that it took out.
+pub fn Trial.take_step(edit self, step: Step) -> Lanes<A, B, C, D> {
+  var taken = Lanes<A, B, C, D>.new(), leaving = List<Stub>()
+  match step {
+    :push(kind, repeats) => for stub in @issue(List.filled(repeats, kind)) {
+      @lanes.push(item_for(stub))
+      @model.push(stub)
+    }
+    :insert(kind, place, repeats) => for stub in @issue(List.filled(repeats, kind)) {
+      position = Int(place) % (@model.size + 1)
+      @lanes.insert(position, item_for(stub))
+      @model.insert(position, stub)
+    }
+    :remove(place, repeats) => for _ in 0..min(repeats, @model.size) {
+      position = Int(place) % @model.size
+      taken.push(@lanes.remove(position))
+      leaving.push(@model.remove(position))
+    }
+    :move_range(place, length, target) => {
+      (start, end) = range_in(@model.size, place, length)
+      piece = @lanes.cut(start, end)
+      stubs = copy @model[start..end]
+      @model.remove_range(start, end)
+      expect read_each(piece) == stubs and read_each(@lanes) == @model
+
+      position = Int(target) % (@model.size + 1)
+      @lanes.paste(position, piece)
+      @model = @model[..position] + stubs + @model[position..]
+    }
+    // The later steps and the test then use a sequence that a cut returned.
+    :keep_range(place, length) => {
+      (start, end) = range_in(@model.size, place, length)
+      piece = @lanes.cut(start, end)
+      taken = replace(edit @lanes, piece)
+      leaving = @model[..start] + @model[end..]
+      @model = copy @model[start..end]
+    }
+    :splice(place, length, kinds) => {
+      (start, end) = range_in(@model.size, place, length)
+      stubs = @issue(kinds)
+      taken = @lanes.splice(start, end, lanes_for(stubs))
+      leaving = copy @model[start..end]
+      @model = @model[..start] + stubs + @model[end..]
+    }
+    :filter(kind, pattern) => {
+      taken =
+        Lanes<A, B, C, D>.of(filter_items(edit @lanes, kind, serial => passes(serial, pattern)))
+      leaving = @model.filter(stub => stub.kind == kind and not passes(stub.serial, pattern))
+      @model.retain(stub => stub.kind != kind or passes(stub.serial, pattern))
     }
   }
 
-  (lanes, model)
+  expect read_each(taken) == leaving and read_each(@lanes) == @model
+  taken
+}
+
+// Returns the sequence that the steps make, and its plain list of variants.
+pub fn run(steps: Steps) -> (Sample, List<SampleItem>) {
+  var trial = Trial<Int, Text, Int, List<Int>>.of([]), items = List<SampleItem>()
+  for step in steps {
+    _ = trial.take_step(step)
+    items = trial.model.map(stub => item_of(stub.kind, stub.serial))
+    expect trial.lanes.to_list() == items
+  }
+
+  (trial.lanes, items)
 }
