@@ -2,8 +2,8 @@
 // the other files try every call on their results.
 import mixed { Kind, Lanes, Location, WrongLength }
 import ./helpers/model { Steps, range_in, run }
-import ./helpers/numbers { Numbers, sequence }
-import ./helpers/samples { Sample, SampleItem, is_of, item_of }
+import ./helpers/numbers { Numbers }
+import ./helpers/samples { Sample, SampleItem, is_of, item_of, sequence }
 import ./helpers/stubs { batch_text, filter_items }
 
 fn example() -> Numbers { sequence("a1 b2 b3 a4 c5 a6 b7") }

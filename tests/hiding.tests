@@ -1,9 +1,9 @@
 // Walks with some kinds hidden. uncopyable.tests has one too.
 import mixed { Kind, Lanes }
 import ./helpers/model { Steps, run }
-import ./helpers/numbers { Numbers, numbered, sequence }
+import ./helpers/numbers { Numbers, numbered }
 import ./helpers/plain { Copied, copied, plain_batches, ways_to_hide }
-import ./helpers/samples { SampleItem, is_of, items_of }
+import ./helpers/samples { SampleItem, is_of, items_of, sequence }
 import ./helpers/stubs { batch_text }
 
 fn example() -> Numbers { sequence("a1 a2 b3 c4 c5 a6 d7 b8") }

@@ -18,15 +18,3 @@ pub fn value_of(item: Numbered) -> Int {
   (:a(value) | :b(value) | :c(value) | :d(value)) = item
   value
 }
-
-// Reads a text such as "a1 b2", where "a1" is an item of the first kind with the value 1.
-pub fn sequence(text: Str) -> Numbers {
-  Numbers.of(
-    text.words().map(
-      word => numbered(
-        Kind.from_name(word[..1]) else panic("no such kind"),
-        word[1..].to_int() else panic("no number"),
-      )
-    )
-  )
-}

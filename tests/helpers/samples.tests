@@ -1,7 +1,9 @@
-// Sequences whose lanes hold different types, two of which own memory.
+// Short sequences for the .tests files.
 import mixed { Batch, Item, Kind, Lanes }
+import ./numbers { Numbers, numbered }
 import ./stubs { Stub, item_for }
 
+// The lanes hold different types, two of which own memory.
 pub type Sample = Lanes<Int, Text, Int, List<Int>>
 pub type SampleItem = Item<Int, Text, Int, List<Int>>
 
@@ -18,4 +20,16 @@ pub fn items_of(batch: Batch<Int, Text, Int, List<Int>>) -> List<SampleItem> {
     :c(values) => values.map(value => SampleItem.c(value))
     :d(values) => values.map(value => SampleItem.d(value))
   }
+}
+
+// Reads a text such as "a1 b2", where "a1" is an item of the first kind with the value 1.
+pub fn sequence(text: Str) -> Numbers {
+  Numbers.of(
+    text.words().map(
+      word => numbered(
+        Kind.from_name(word[..1]) else panic("no such kind"),
+        word[1..].to_int() else panic("no number"),
+      )
+    )
+  )
 }
