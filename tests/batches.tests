@@ -1,6 +1,6 @@
 import mixed { Kind, Lanes }
 import ./helpers/model { Steps, run }
-import ./helpers/samples { Sample, SampleItem, item_of, items_of }
+import ./helpers/samples { Sample, SampleItem, example, item_of, items_of }
 
 test "batches give every item in order, and none could be longer" (steps: Steps) {
   (lanes, model) = run(steps)
@@ -38,4 +38,19 @@ test "a walk that has ended stays ended" (steps: Steps) {
   var batches = lanes.batches()
   while batches.next() is not none {}
   for _ in 0..3 { expect batches.next() is none }
+}
+
+test "a walk that's copied partway goes on by itself, with or without a kind hidden" {
+  lanes = example()
+  var ordinary = lanes.batches(), hiding = lanes.batches_without([:c])
+  for _ in 0..2 {
+    _ = ordinary.next()
+    _ = hiding.next()
+  }
+
+  for walk in take [copy ordinary, take ordinary] {
+    expect walk.map(it => it.start) == [3, 4, 5, 6]
+  }
+
+  for walk in take [copy hiding, take hiding] { expect walk.map(it => it.start) == [3, 6] }
 }

@@ -3,10 +3,8 @@
 import mixed { Kind, Lanes, Location, WrongLength }
 import ./helpers/model { Steps, range_in, run }
 import ./helpers/numbers { Numbers }
-import ./helpers/samples { Sample, SampleItem, is_of, item_of, sequence }
+import ./helpers/samples { Sample, SampleItem, example, is_of, item_of, sequence }
 import ./helpers/stubs { batch_text, filter_items }
-
-fn example() -> Numbers { sequence("a1 b2 b3 a4 c5 a6 b7") }
 
 test "a cut leaves two sequences that can be read at once" {
   var lanes = example()
@@ -67,6 +65,21 @@ test "a sequence can be pasted into itself" {
   var lanes = Lanes<Int, Text, Int>.of([:a(1), :b("x"), :c(2)])
   lanes.paste(1, lanes)
   expect lanes.to_list() == [:a(1), :a(1), :b("x"), :c(2), :b("x"), :c(2)]
+}
+
+test "a sequence can be spliced into itself" {
+  var lanes = sequence("a1 b2 c3")
+  expect lanes.splice(1, 2, lanes) == sequence("b2")
+  expect lanes == sequence("a1 a1 b2 c3 c3") and lanes.batches().count() == 3
+}
+
+test "editing a copy leaves its original alone" {
+  original = example()
+  var lanes = copy original
+  lanes.cut(0, 5)
+  lanes.lane_a()[0] = 60
+  lanes.push(:d(8))
+  expect lanes == sequence("a60 b7 d8") and original == example()
 }
 
 test "pasting a cut back gives the first sequence" (steps: Steps, place: u16, length: u8) {

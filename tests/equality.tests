@@ -65,6 +65,15 @@ test "items are compared by their own ==" {
   expect Lanes<F64, Int>.of([:a(0.0 / 0.0)]) != Lanes<F64, Int>.of([:a(0.0 / 0.0)])
 }
 
+test "a NaN that's cut and pasted back is there again, but still isn't equal" {
+  var lanes = Lanes<F64, Int>.of([:a(0.0 / 0.0), :b(1), :a(2.0)])
+  first = copy lanes
+  piece = lanes.cut(0, 2)
+  lanes.paste(0, piece)
+  expect lanes.lane_a() is [nan, two] and nan.is_nan() and two == 2.0
+  expect lanes.get(1) is some(:b(1)) and lanes != first
+}
+
 test "a sequence can be a key, however it was made" {
   var edited = Lanes<Int, Text>.of([:b("x"), :b("y"), :a(1)])
   edited.remove(1)

@@ -6,27 +6,27 @@ import ./helpers/plain { Copied, copied, plain_batches, ways_to_hide }
 import ./helpers/samples { SampleItem, is_of, items_of, sequence }
 import ./helpers/stubs { batch_text }
 
-fn example() -> Numbers { sequence("a1 a2 b3 c4 c5 a6 d7 b8") }
+fn four_kinds() -> Numbers { sequence("a1 a2 b3 c4 c5 a6 d7 b8") }
 
 fn shown(lanes: Numbers, hidden: [Kind]) -> List<Text> {
   lanes.batches_without(hidden).map(batch_text)
 }
 
 test "a hidden kind is left out, but still counts for positions, and stays in the sequence" {
-  lanes = example()
+  lanes = four_kinds()
   expect shown(lanes, [:b])
     == ["a [1, 2] at 0 to 2", "c [4, 5] at 3 to 5", "a [6] at 5 to 6", "d [7] at 6 to 7"]
-  expect lanes.size() == 8 and lanes.lane_b() == [3, 8] and lanes == example()
+  expect lanes.size() == 8 and lanes.lane_b() == [3, 8] and lanes == four_kinds()
 }
 
 test "kinds can be named in any order, and more than once" {
   expected: List<Text> = ["b [3] at 2 to 3", "c [4, 5] at 3 to 5", "b [8] at 7 to 8"]
-  expect shown(example(), [:d, :a]) == expected
-  expect shown(example(), [:a, :d, :a]) == expected
+  expect shown(four_kinds(), [:d, :a]) == expected
+  expect shown(four_kinds(), [:a, :d, :a]) == expected
 }
 
 test "none, three or all of the kinds can be hidden" {
-  lanes = example()
+  lanes = four_kinds()
   expect lanes.batches().count() == 6
   expect lanes.batches_without([]).map(copied) == lanes.batches().map(copied)
   expect shown(lanes, [:a, :b, :d]) == ["c [4, 5] at 3 to 5"]
@@ -38,7 +38,7 @@ test "an empty sequence has no batches, whatever is hidden" {
 }
 
 test "both parts of a cut count their own positions" {
-  var lanes = example()
+  var lanes = four_kinds()
   piece = lanes.cut(0, 2)
   expect shown(lanes, [:c])
     == ["b [3] at 0 to 1", "a [6] at 3 to 4", "d [7] at 4 to 5", "b [8] at 5 to 6"]
@@ -59,6 +59,16 @@ test "a batch runs on past hidden items, but doesn't start or end with one" {
     == ["a [2, 5] at 1 to 5", "c [7] at 6 to 7", "a [8] at 7 to 8"]
 }
 
+test "README.md's formula finds each item of a batch that runs past hidden ones" {
+  lanes = sequence("c9 a1 b2 b3 a4 b5 a6 c7")
+  expect shown(lanes, [:b]) == ["c [9] at 0 to 1", "a [1, 4, 6] at 1 to 7", "c [7] at 7 to 8"]
+
+  batch = lanes.batches_without([:b]).list()[1]
+  kind = batch.items.kind()
+  first = lanes.count_before(kind, batch.start)
+  for n, position in [1, 4, 6] { expect lanes.position_of(kind, first + n) == position }
+}
+
 // The spare tags after the last item are all `:a`, and mustn't be taken for items.
 test "hidden items can reach the end of the sequence, on either side of a block's edge" {
   kind = each(Kind.a, :b)
@@ -76,7 +86,7 @@ test "three kinds of different types can be walked with one hidden" {
 }
 
 test "a walk keeps to the kinds that it was given, even if the caller's list then changes" {
-  lanes = example()
+  lanes = four_kinds()
   var hidden: List<Kind> = [:b], starts = List<Int>()
   for batch in lanes.batches_without(hidden) {
     hidden.push(:d)

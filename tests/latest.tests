@@ -58,6 +58,14 @@ test "the item at the position doesn't count" {
   expect lanes.latest_a_before(3) == "blue"
 }
 
+test "a stored none can be told from no item" {
+  lanes = Lanes<Int?, Int>.of([:b(1), :a(none), :a(7)])
+  expect lanes.latest_a_before(1) is none
+  expect lanes.latest_a_before(2) is some(none)
+  expect lanes.latest_a_before(3) is some(some(7))
+  expect lanes.count(:a) == 2
+}
+
 test "the latest item may be many blocks back" {
   var lanes = Lanes<Text, Int>.of([:b(0), :a("red")])
   for number in 0..10_000 { lanes.push(:b(number)) }

@@ -1,6 +1,6 @@
 import mixed { Kind, Lanes, Location }
 import ./helpers/model { Steps, run }
-import ./helpers/samples { is_of }
+import ./helpers/samples { example, is_of }
 
 test "positions and indexes translate both ways" (steps: Steps) {
   (lanes, model) = run(steps)
@@ -37,4 +37,14 @@ test "nothing translates from outside the sequence or a lane" {
   outside = each(Int.min_value(), -1, 1, Int.max_value())
   expect lanes.locate(outside) is none and lanes.position_of(:a, outside) is none
   expect lanes.position_of(each(Kind.b, :c, :d), 0) is none
+}
+
+test "a location doesn't follow its item through later edits" {
+  var lanes = example()
+  location = try lanes.locate(3)
+  expect location == Location { position: 3, kind: :a, index: 1 } and lanes.lane_a()[1] == 4
+
+  lanes.insert(0, :a(0))
+  expect location == Location { position: 3, kind: :a, index: 1 } and lanes.lane_a()[1] == 1
+  expect lanes.locate(4) == Location { position: 4, kind: :a, index: 2 } and lanes.lane_a()[2] == 4
 }

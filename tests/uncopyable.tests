@@ -89,6 +89,16 @@ test "a cut that gives memory back drops nothing, and can be pasted back" {
   expect Bin.numbers.sorted() == [1, 2, 3, 4, 5]
 }
 
+test "getting the memory back as README.md shows drops nothing" {
+  stubs = stubs_for([:a, :b, :a], 1)
+  var lanes = tickets_for(stubs)
+  lanes = lanes.cut(0, lanes.size())
+  expect read_each(lanes) == stubs and Bin.numbers == []
+
+  _ = take lanes
+  expect Bin.numbers.sorted() == [1, 2, 3]
+}
+
 test "batches lend every ticket in order, and drop none" (kinds: List<Kind>) {
   model = stubs_for(kinds)
   lanes = tickets_for(model)

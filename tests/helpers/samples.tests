@@ -33,3 +33,5 @@ pub fn sequence(text: Str) -> Numbers {
     )
   )
 }
+
+pub fn example() -> Numbers { sequence("a1 b2 b3 a4 c5 a6 b7") }
