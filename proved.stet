@@ -2,6 +2,10 @@
 // take several calls. A law that has to edit something is an ordinary function that nothing runs.
 part of mixed
 
+pub spec fn Lanes.items_of(self, kind: Kind) -> [Item<A, B, C, D>] {
+  @items().filter(item => item.kind() == kind)
+}
+
 pub proof fn lanes_keep_the_order<A: Owned, B: Owned, C: Owned, D: Owned>(
   lanes: Lanes<A, B, C, D>,
 ) {

@@ -135,18 +135,6 @@ proof fn pasted_lanes_give_pasted_items<A: Owned, B: Owned, C: Owned, D: Owned>(
   }
 }
 
-// Whether `picked` has the items that got this answer from a filter's test, in order.
-spec fn is_picked<T: Exact>(picked: [T], items: [T], passed: [Bool], answer: Bool) -> Bool {
-  passed.size == items.size
-    and picked.size == passed.count_of(answer)
-    and every i in 0..items.size {
-      if passed[i] == answer {
-        0 <= passed[..i].count_of(answer) < picked.size
-          and identical(picked[passed[..i].count_of(answer)], items[i])
-      }
-    }
-}
-
 proof fn picked_is_filter<T: Exact>(
   picked: [T],
   items: [T],
