@@ -14,10 +14,10 @@ pub proof fn lanes_keep_the_order<A: Owned, B: Owned, C: Owned, D: Owned>(
   claim identical(lanes.lane_c().map(value => Item<A, B, C, D>.c(value)), lanes.items_of(:c))
   claim identical(lanes.lane_d().map(value => Item<A, B, C, D>.d(value)), lanes.items_of(:d))
 
-  lane_is_filtered(lanes, :a, lanes.size())
-  lane_is_filtered(lanes, :b, lanes.size())
-  lane_is_filtered(lanes, :c, lanes.size())
-  lane_is_filtered(lanes, :d, lanes.size())
+  range_is_in_lane(lanes, :a, 0, lanes.size())
+  range_is_in_lane(lanes, :b, 0, lanes.size())
+  range_is_in_lane(lanes, :c, 0, lanes.size())
+  range_is_in_lane(lanes, :d, 0, lanes.size())
 }
 
 // Translating a position to its lane and back gives that position, and no other item's.

@@ -68,7 +68,7 @@ fn filter_lane<T: Owned>(
 
   claim is_picked(lane, old lane, passed, true) and is_picked(result, old lane, passed, false)
 
-  proof filter_moves_indexes(tags.kinds(), kind, passed, tags.size)
+  proof filter_moves_counts(tags.kinds(), kind, passed, tags.size)
   var removed = List<T>()
   removed_count = passed.count(passes => not passes)
   if removed_count == 0 {

@@ -78,7 +78,7 @@ pub inline fn Lanes.latest_before(self, kind: Kind, position: Int) -> Location? 
   }
 
   found = try @tags.latest_before(kind, position)
-  proof latest_is_last_counted(@kinds(), found, position)
+  proof latest_has_last_index(@kinds(), kind, position)
   Location { position: found, kind, index: @tags.count_before(kind, position) - 1 }
 }
 

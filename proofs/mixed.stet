@@ -167,8 +167,8 @@ proof fn nothing_failed(kinds: [Kind], kind: Kind, passed: [Bool]) {
   tags.passing_tags_stay(kinds, kind, passed, 0, kinds.size)
 }
 
-// A filter lowers the indexes in its own lane, and no others.
-proof fn filter_moves_indexes(was: [Kind], kind: Kind, passed: [Bool], end: Int) {
+// A filter lowers the count of its own kind, and no others.
+proof fn filter_moves_counts(was: [Kind], kind: Kind, passed: [Bool], end: Int) {
   require 0 <= end <= was.size, was[..end].count_of(kind) <= passed.size
   decreases end
   claim every other: Kind {
@@ -180,7 +180,7 @@ proof fn filter_moves_indexes(was: [Kind], kind: Kind, passed: [Bool], end: Int)
       }
   }
 
-  if end > 0 { filter_moves_indexes(was, kind, passed, end - 1) }
+  if end > 0 { filter_moves_counts(was, kind, passed, end - 1) }
 }
 
 proof fn filter_only_adds(was: [Kind], kind: Kind, passed: [Bool], start: Int, end: Int) {
@@ -204,7 +204,7 @@ proof fn filter_moves_tag(was: [Kind], kind: Kind, passed: [Bool], position: Int
   claim index_of(now, moved)
     == if was[position] == kind { passed[..index].count_of(true) } else { index }
 
-  filter_moves_indexes(was, kind, passed, position)
+  filter_moves_counts(was, kind, passed, position)
   filter_only_adds(was, kind, passed, position + 1, was.size)
   prove now[..moved] == left_by_filter(was, kind, passed, position)
 }
@@ -303,15 +303,6 @@ proof fn run_has_neighboring_indexes(kinds: [Kind], start: Int, end: Int) {
   if end > start + 1 { run_has_neighboring_indexes(kinds, start, end - 1) }
 }
 
-proof fn latest_is_last_counted(kinds: [Kind], latest: Int, position: Int) {
-  require 0 <= latest < position <= kinds.size
-  require every i in latest + 1..position { kinds[i] != kinds[latest] }
-  decreases position
-  claim index_of(kinds, latest) == kinds[..position].count_of(kinds[latest]) - 1
-
-  if position > latest + 1 { latest_is_last_counted(kinds, latest, position - 1) }
-}
-
 proof fn latest_has_last_index(kinds: [Kind], kind: Kind, position: Int) {
   require 0 <= position <= kinds.size
   decreases position
@@ -325,21 +316,6 @@ proof fn latest_has_last_index(kinds: [Kind], kind: Kind, position: Int) {
   if position > 0 { latest_has_last_index(kinds, kind, position - 1) }
 }
 
-proof fn lane_is_filtered<A: Owned, B: Owned, C: Owned, D: Owned>(
-  lanes: Lanes<A, B, C, D>,
-  kind: Kind,
-  end: Int,
-) {
-  require 0 <= end <= lanes.kinds().size
-  decreases end
-
-  spec filtered = lanes.items()[..end].filter(item => item.kind() == kind)
-  claim filtered.size == lanes.kinds()[..end].count_of(kind) <= lanes.kinds().count_of(kind)
-  claim every index in 0..filtered.size { identical(filtered[index], lanes.lane_item(kind, index)) }
-
-  if end > 0 { lane_is_filtered(lanes, kind, end - 1) }
-}
-
 // The items of one kind in a range of positions are neighbors in their lane.
 proof fn range_is_in_lane<A: Owned, B: Owned, C: Owned, D: Owned>(
   lanes: Lanes<A, B, C, D>,
@@ -350,10 +326,10 @@ proof fn range_is_in_lane<A: Owned, B: Owned, C: Owned, D: Owned>(
   require 0 <= start <= end <= lanes.kinds().size
   decreases end
 
-  spec filtered = lanes.items()[start..end].filter(item => item.kind() == kind)
+  spec of_kind = lanes.items()[start..end].filter(item => item.kind() == kind)
   spec first = lanes.kinds()[..start].count_of(kind)
-  claim first + filtered.size == lanes.kinds()[..end].count_of(kind) <= lanes.kinds().count_of(kind)
-  claim every i in 0..filtered.size { identical(filtered[i], lanes.lane_item(kind, first + i)) }
+  claim first + of_kind.size == lanes.kinds()[..end].count_of(kind) <= lanes.kinds().count_of(kind)
+  claim every i in 0..of_kind.size { identical(of_kind[i], lanes.lane_item(kind, first + i)) }
 
   if end > start { range_is_in_lane(lanes, kind, start, end - 1) }
 }
@@ -367,10 +343,10 @@ proof fn full_span_is_batch<A: Owned, B: Owned, C: Owned, D: Owned>(
   require every i in run.start..run.end { lanes.kinds()[i] == span.items.kind() }
   claim identical(run, span)
 
-  run_is_not_filtered(lanes, span.items.kind(), run.start, run.end)
+  run_is_all_of_one_kind(lanes, span.items.kind(), run.start, run.end)
 }
 
-proof fn run_is_not_filtered<A: Owned, B: Owned, C: Owned, D: Owned>(
+proof fn run_is_all_of_one_kind<A: Owned, B: Owned, C: Owned, D: Owned>(
   lanes: Lanes<A, B, C, D>,
   kind: Kind,
   start: Int,
@@ -383,7 +359,7 @@ proof fn run_is_not_filtered<A: Owned, B: Owned, C: Owned, D: Owned>(
   spec run = lanes.items()[start..end]
   claim identical(run.filter(item => item.kind() == kind), run)
 
-  if end > start { run_is_not_filtered(lanes, kind, start, end - 1) }
+  if end > start { run_is_all_of_one_kind(lanes, kind, start, end - 1) }
 }
 
 // What a step of a walk adds, if it goes from `start` to `next` and gives a batch up to `end`.
