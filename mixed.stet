@@ -11,7 +11,13 @@
 pub module
 
 part lanes/lookups, lanes/single_edits, lanes/ranges, lanes/filters, lanes/whole_lanes, lanes/walks
-part lanes/definitions, proved, proofs/mixed
+
+// The terms that the claims use, and the laws that take more than one call to state.
+part lanes/definitions, proved
+
+// The lemmas, in a file for each job that they serve.
+part proofs/lanes/lookups, proofs/lanes/single_edits, proofs/lanes/ranges, proofs/lanes/filters
+part proofs/lanes/walks, proofs/lanes/equality
 
 import ./block { KindSet }
 import ./tags { Tags, left_by_filter }
