@@ -21,6 +21,17 @@ pub fn KindSet.without(self, kind: Kind) -> KindSet {
   KindSet { members }
 }
 
+// What a search is looking for. A KindSet could say either, but would make `batches()` half again
+// as slow on long runs. The searches are `inline`, so each caller gets just its own case's code.
+pub type Wanted = other_than(Kind) | among(KindSet)
+
+pub fn Wanted.has(self, kind: Kind) -> Bool {
+  match self {
+    :other_than(unwanted) => kind != unwanted
+    :among(kinds) => kinds.has(kind)
+  }
+}
+
 pub const width = 64
 
 pub type Offset = Int where 0 <= it < width
@@ -256,27 +267,16 @@ pub fn Block.distance_back(self, previous: Block, kind: Kind, offset: Offset) ->
   width - try highest_bit(window)
 }
 
-// Finds the first tag at or after `offset` that isn't of this kind.
-pub fn Block.next_other(self, kind: Kind, offset: Offset) -> Offset? {
-  claim if result is some(found) { found >= offset and @get(found) != kind }
-  claim every i in 0..width {
-    if offset <= i < (result else width) { @get(i) == kind }
-  }
-
-  others = ~@matches(kind) & ~bits_below(offset)
-  if others == 0 { none } else { others.trailing_zeros() }
-}
-
-// Finds the first tag at or after `offset` that's of one of these kinds.
-pub fn Block.next_among(self, wanted: KindSet, offset: Offset) -> Offset? {
+// Finds the first tag at or after `offset` that's wanted.
+pub inline fn Block.next_wanted(self, wanted: Wanted, offset: Offset) -> Offset? {
   claim if result is some(found) { found >= offset and wanted.has(@get(found)) }
   claim every i in 0..width {
     if offset <= i < (result else width) { not wanted.has(@get(i)) }
   }
 
-  var matching = u64(0)
-  for kind in Kind.all {
-    if wanted.has(kind) { matching |= @matches(kind) }
+  matching = match wanted {
+    :other_than(kind) => ~@matches(kind)
+    :among(kinds) => @matches_any(kinds)
   }
 
   later = matching & ~bits_below(offset)
@@ -298,6 +298,18 @@ fn Block.matches(self, kind: Kind) -> u64 {
 
   // Subtracting 1 turns a 0 into all ones, which flips the word without a branch.
   (@low ^ (low_bit(kind) -% 1)) & (@high ^ (high_bit(kind) -% 1))
+}
+
+// Has a bit set for each tag that's of one of these kinds.
+inline fn Block.matches_any(self, kinds: KindSet) -> u64 {
+  claim every i in 0..width { has_bit(result, i) == kinds.has(@get(i)) }
+
+  var matching = u64(0)
+  for kind in Kind.all {
+    if kinds.has(kind) { matching |= @matches(kind) }
+  }
+
+  matching
 }
 
 fn low_bit(kind: Kind) -> u64 { u64(Int(kind)) & 1 }

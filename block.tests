@@ -44,7 +44,7 @@ test "the next tag of another kind agrees with a scan" (block: Block, kind: Kind
   model = block.list()
   for offset in 0..width {
     distance = model[offset..].find_where(tag => tag != kind)
-    expect block.next_other(kind, offset) == distance.map(it => offset + it)
+    expect block.next_wanted(:other_than(kind), offset) == distance.map(it => offset + it)
   }
 }
 
@@ -52,7 +52,7 @@ test "the next tag among some kinds agrees with a scan" (block: Block, wanted: K
   model = block.list()
   for offset in 0..width {
     distance = model[offset..].find_where(tag => wanted.has(tag))
-    expect block.next_among(wanted, offset) == distance.map(it => offset + it)
+    expect block.next_wanted(:among(wanted), offset) == distance.map(it => offset + it)
   }
 }
 

@@ -9,7 +9,7 @@
 
 part proofs/tags
 
-import ./block { Block, Kind, KindSet, Offset, width }
+import ./block { Block, Kind, KindSet, Offset, Wanted, width }
 import ./counts { Adjustment, Counts, rises_by_blocks }
 
 // The last block always has room, so every position up to and including `size` has a block. Its
@@ -137,32 +137,20 @@ fn Tags.run_end(self, start: Int) -> Int {
   require 0 <= start < @size
   claim @is_run(start, result)
 
-  kind = @get(start)
-  var offset = start % width
-  for number in start / width..@blocks.size {
-    invariant 0 <= offset < width and number * width + offset == max(start, number * width)
-
-    // The run goes on at least to this block.
-    invariant every i in start..number * width { padded(@kinds(), i) == kind }
-
-    prove every i in number * width..(number + 1) * width {
-      padded(@kinds(), i) == @blocks[number].get(i - number * width)
-    }
-
-    // A difference among the spare tags is at the size exactly, since they're all alike.
-    if @blocks[number].next_other(kind, offset) is some(end) {
-      prove every i in start..number * width + end { padded(@kinds(), i) == kind }
-      return number * width + end
-    }
-
-    offset = 0
-  }
-
-  @size
+  @next_wanted(:other_than(@get(start)), start)
 }
 
 // Returns the first position from `start` on whose tag is of one of these kinds, or else the size.
 pub fn Tags.next_among(self, wanted: KindSet, start: Int) -> Size {
+  require 0 <= start <= @size
+  claim start <= result <= @size and (result == @size or wanted.has(@kinds()[result]))
+  claim every i in start..result { not wanted.has(@kinds()[i]) }
+
+  @next_wanted(:among(wanted), start)
+}
+
+// The search behind `run_end` and `next_among`.
+inline fn Tags.next_wanted(self, wanted: Wanted, start: Int) -> Size {
   require 0 <= start <= @size
   claim start <= result <= @size and (result == @size or wanted.has(@kinds()[result]))
   claim every i in start..result { not wanted.has(@kinds()[i]) }
@@ -177,7 +165,7 @@ pub fn Tags.next_among(self, wanted: KindSet, start: Int) -> Size {
     }
 
     // A match among the spare tags is at the size exactly, since they're all alike.
-    if @blocks[number].next_among(wanted, offset) is some(found) { return number * width + found }
+    if @blocks[number].next_wanted(wanted, offset) is some(found) { return number * width + found }
     offset = 0
   }
 
