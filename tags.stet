@@ -57,9 +57,26 @@ internal inline fn Tags.position_of(self, kind: Kind, index: Int) -> Int {
   claim @kinds()[..result].count_of(kind) == index
 
   (number, in_block) = @counts.last_at_most(kind, index)
-  block = @blocks[number]
-  spec used = min(width, @size - number * width)
-  proof count_within(block, number, @kinds(), kind, used)
+  @position_in_block(@blocks[number], number, kind, in_block)
+}
+
+// Finds the tag of this kind that has `in_block` others before it in a block, which must have it.
+// The caller fetches the block, since doing that here adds an instruction to a filter's loop.
+inline fn Tags.position_in_block(
+  self,
+  block: Block,
+  number: Int,
+  kind: Kind,
+  in_block: Int,
+) -> Int {
+  proved require 0 <= number < @counts.size and block == @blocks[number] and in_block >= 0
+  spec index = @counts.of(kind)[number] + in_block
+  proved require index < @kinds().count_of(kind)
+  proved require number + 1 == @counts.size or index < @counts.of(kind)[number + 1]
+  claim 0 <= result < @size and @kinds()[result] == kind
+  claim @kinds()[..result].count_of(kind) == index
+
+  proof count_within(block, number, @kinds(), kind, min(width, @size - number * width))
   offset = block.offset_of(kind, in_block)
   proof found_within(block, number, @kinds(), kind, offset)
   number * width + offset
@@ -349,15 +366,9 @@ inline fn Tags.position_from(self, start: Int, kind: Kind, index: Int) -> Int {
     number += 1
   }
 
-  block = @blocks[number]
-  proof count_within(block, number, @kinds(), kind, min(width, @size - number * width))
-  offset = block.offset_of(kind, index - @counts.before(kind, number))
-  proof found_within(block, number, @kinds(), kind, offset)
-  proof if number * width + offset < start {
-    counts_grow(@kinds(), kind, number * width + offset + 1, start)
-  }
-
-  number * width + offset
+  position = @position_in_block(@blocks[number], number, kind, index - @counts.before(kind, number))
+  proof if position < start { counts_grow(@kinds(), kind, position + 1, start) }
+  position
 }
 
 fn Tags.slice(self, start: Int, end: Int) -> Tags {
