@@ -215,8 +215,7 @@ pub fn Tags.insert(edit self, position: Int, kind: Kind) {
 
   @size += 1
   proof read_back(@blocks, now)
-  if @size % width == 0 { add_block(edit @blocks, edit @counts) }
-  proof read_back(@blocks, now)
+  add_block_if_full(edit @blocks, edit @counts, @size)
 }
 
 // Does what an insert at the end does, but has nothing to shift.
@@ -229,8 +228,21 @@ pub fn Tags.push(edit self, kind: Kind) {
   prove blocks_hold(@blocks, now)
   @size += 1
   proof read_back(@blocks, now)
-  if @size % width == 0 { add_block(edit @blocks, edit @counts) }
-  proof read_back(@blocks, now)
+  add_block_if_full(edit @blocks, edit @counts, @size)
+}
+
+// Ends an edit that adds tags, by making sure that the last block has room. It takes the fields
+// because they don't make a valid Tags until it's done.
+inline fn add_block_if_full(edit blocks: List<Block>, edit counts: Counts, size: Size) {
+  spec kinds = kinds_in(old blocks, size)
+  proved require (blocks.size - 1) * width < size <= blocks.size * width
+  proved require counts.size == blocks.size
+    and blocks_hold(blocks, kinds)
+    and counts_hold(counts, kinds)
+  claim all_hold(blocks, counts, kinds) and kinds_in(blocks, size) == kinds
+
+  if size % width == 0 { add_block(edit blocks, edit counts) }
+  proof read_back(blocks, kinds)
 }
 
 // Adds an empty block after a full one.
@@ -407,8 +419,7 @@ inline fn Tags.push_from(edit self, source: Block, start: Offset, end: Int) {
   @blocks[@size / width].copy_to_spare(@size % width, source, start, end)
   @size += end - start
   proof read_back(@blocks, now)
-  if @size % width == 0 { add_block(edit @blocks, edit @counts) }
-  proof read_back(@blocks, now)
+  add_block_if_full(edit @blocks, edit @counts, @size)
 }
 
 // Keeps the first `size` tags.
