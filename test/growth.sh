@@ -2,10 +2,7 @@
 # Checks that the times of the bulk edits, and of a walk with kinds hidden, don't grow faster than
 # README.md says. The limit is on CPU time, and is far above what they need, so a busy machine won't
 # fail this.
-set -eu
-
-work=$(mktemp -d)
-trap 'rm -rf "$work"' EXIT
+. test/helpers/common.sh
 
 stet build tests/growth/main.stet -o "$work/growth"
 printed=$(ulimit -t 30; "$work/growth") || printed="$printed (exit code $?)"

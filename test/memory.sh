@@ -1,10 +1,7 @@
 #!/bin/sh
 # Checks that long records give their memory back when they're cut down. It goes by the runtime's
 # own count of the memory in use.
-set -eu
-
-work=$(mktemp -d)
-trap 'rm -rf "$work"' EXIT
+. test/helpers/common.sh
 
 stet build tests/memory/main.stet -o "$work/memory"
 status=0

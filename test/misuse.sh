@@ -1,15 +1,9 @@
 #!/bin/sh
 # Some rules rest on the package's signatures alone, so this checks that the compiler refuses a
 # program that breaks them.
-set -eu
+. test/helpers/common.sh
 
-package=$PWD
-work=$(mktemp -d)
-trap 'rm -rf "$work"' EXIT
-
-stet new "$work/user" tool empty
-cd "$work/user"
-stet add "$package" local/mixed
+enter_new_importer
 
 # Checks a program that has this line.
 check() {

@@ -1,28 +1,13 @@
 #!/bin/sh
 # Releases tests/shapes from a separate project, as a user of the package would, and has it compare
 # the package with a plain list. The second release uses the narrower vector instructions.
-set -eu
+. test/helpers/common.sh
 
-package=$PWD
-work=$(mktemp -d)
-trap 'rm -rf "$work"' EXIT
-
-stet new "$work/user" tool empty
-cd "$work/user"
-rm -rf src/*.tests test
-stet add "$package" local/mixed
-for file in shapes/main.stet helpers/numbers.stet helpers/plain.stet; do
-  sed -e 's|^import mixed|import local/mixed|' -e 's|^import /tests/helpers/|import ./|' \
-    "$package/tests/$file" > "src/${file##*/}"
-done
-
+enter_new_importer
+copy_to_importer tests/shapes/main.stet tests/helpers/numbers.stet tests/helpers/plain.stet
 stet release -o out/wide
 stet release --no-avx512 -o out/narrow
 
 for program in out/wide out/narrow; do
-  printed=$($program) || printed="$printed (exit code $?)"
-  if [ "$printed" != '43 shapes match a plain list' ]; then
-    echo "$program printed: $printed" >&2
-    exit 1
-  fi
+  expect_printed '43 shapes match a plain list' $program
 done
