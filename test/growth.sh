@@ -1,12 +1,16 @@
 #!/bin/sh
 # Checks that the times of the bulk edits, and of a walk with kinds hidden, don't grow faster than
-# README.md says. The limit is on CPU time, and is far above what they need, so a busy machine won't
-# fail this.
+# README.md says. Each trial has its own limit on CPU time, which is far above what it needs, so a
+# busy machine won't fail this.
 . test/helpers/common.sh
 
 stet build tests/growth/main.stet -o "$work/growth"
-printed=$(ulimit -t 30; "$work/growth") || printed="$printed (exit code $?)"
-if [ "$printed" != '3000000 culled, 1000000 pieces, [10000000, 1, 0] batches' ]; then
-  echo "it printed: $printed" >&2
-  exit 1
-fi
+status=0
+for trial in join walk edit_the_end cross_a_section move_half filter cut_down; do
+  printed=$(ulimit -t 10; "$work/growth" $trial) || printed="out of time, or crashed (exit code $?)"
+  if [ "$printed" != right ]; then
+    echo "$trial: $printed" >&2
+    status=1
+  fi
+done
+exit $status
