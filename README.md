@@ -1,7 +1,8 @@
 # mixed
-One ordered sequence of two, three or four kinds of item, such as a drawing list or an event record. Each kind is stored in its own dense list, its *lane*, so a pass over one kind never touches the others. A counted sequence of tags keeps the overall order, in about three bits an item.
+This Stet package keeps one ordered sequence of two, three or four kinds of item. It's for data such as a drawing list or an event record, where the overall order matters but most passes care about only one kind. It stores each kind in its own dense list, called a *lane*, so a pass over one kind never touches the others. It keeps the overall order as a *tag* for each item, which takes about three bits.
 
-Add the package to your project with `stet add PATH/TO/THIS/FOLDER local/mixed`, and then:
+## Getting started
+Add the package to your project with `stet add PATH/TO/THIS/FOLDER local/mixed`. Then put this in src/main.stet, and run it with `stet run src/main.stet`.
 
 ```stet
 import local/mixed { Lanes }
@@ -9,21 +10,36 @@ import local/mixed { Lanes }
 fn main() {
   // Lane a holds readings, and lane b holds the places where they were taken.
   var record = Lanes<Int, Text>.of([:b("cellar"), :a(11), :a(12), :a(24)])
+
+  // Insert an item by its position in the whole sequence.
   record.insert(3, :b("attic"))
 
+  // Change every reading, without looking at the places.
   for edit reading in record.lane_a() { reading += 1 }
-  Console.print(record.latest_b_before(4) else "nowhere")  // attic
 
+  // Walk the sequence in batches of one kind, and find the latest place before each.
   for batch in record.batches() {
-    if batch.items is :a(readings) { Console.print("{readings}") }  // [12, 13], and then [25]
+    if batch.items is :a(readings) {
+      place = record.latest_b_before(batch.start) else "nowhere"
+      Console.print("{place}: {readings}")
+    }
   }
 }
 ```
 
-demo/main.stet is a longer example, a drawing list with three lanes.
+It prints this:
+
+```text
+cellar: [12, 13]
+attic: [25]
+```
+
+demo/main.stet is a longer example, which edits and draws a drawing list with three lanes.
 
 ## Calls
-The lanes are `:a` to `:d`, in the order of the type's arguments, and an item is written `:a(value)`. Lanes that you leave out have the type `Unused` and stay empty, though a `match` still needs an arm or an `else` for them. An `Unused` can't be written as Json or Bytes, so to save the items of two or three kinds, convert them to a variant of your own first. A *position* counts through the whole sequence, and an *index* counts through one lane.
+The lanes are `:a` to `:d`, in the order of the type's arguments, and an item is written `:a(value)`. A *position* counts through the whole sequence, and an *index* counts through one lane. Both start at 0.
+
+Lanes that you leave out have the type `Unused` and stay empty, though a `match` still needs an arm or an `else` for them. An `Unused` can't be written as Json or Bytes, so to save the items of two or three kinds, convert them to a variant of your own first.
 
 | Call | What it does | Time |
 |-|-|-|
@@ -68,12 +84,24 @@ fn show(batch: Batch<Int, Text>) {
 fn main() {
   record = Lanes<Int, Text>.of([:b("cellar"), :a(11), :a(12), :b("attic"), :a(24)])
 
-  // cellar, then [11, 12] at 1 to 3, then attic, then [24] at 4 to 5
+  Console.print("Everything:")
   for batch in record.batches() { show(batch) }
 
-  // [11, 12, 24] at 1 to 5
+  Console.print("Without the places:")
   for batch in record.batches_without([:b]) { show(batch) }
 }
+```
+
+It prints this:
+
+```text
+Everything:
+cellar
+[11, 12] at 1 to 3
+attic
+[24] at 4 to 5
+Without the places:
+[11, 12, 24] at 1 to 5
 ```
 
 Positions still count through the whole sequence. A batch's `start` is the position of its first item, and its `end` is one more than the position of its last. Batches are still as long as they can be, so **a batch runs on past hidden items,** as the last one above does. That matters in two ways:
@@ -81,7 +109,7 @@ Positions still count through the whole sequence. A batch's `start` is the posit
 - The latest hidden item before `start` needn't be the latest for the whole batch. If your drawing code looks up a place or a color that way, don't hide that kind.
 
 ## Editing many items at once
-Use these four in place of a loop of inserts or removals, which moves the later items each time around. A range runs from its start up to, but not including, its end. Cutting through to the end splits a sequence in two, and pasting at the size joins two. They move items and never copy them, so they work for items that can't be copied.
+Use `cut`, `paste`, `splice` and the filters in place of a loop of inserts or removals, which moves the later items each time around. A range runs from its start up to, but not including, its end. Cutting through to the end splits a sequence in two, and pasting at the size joins two. They move items and never copy them, so they work for items that can't be copied.
 
 ```stet
 import local/mixed { Lanes }
@@ -94,11 +122,20 @@ fn main() {
   record.paste(record.size(), cellar)  // attic 24 99 cellar 11 12
 
   replaced = record.splice(4, 6, Lanes<Int, Text>.of([:a(13)]))  // attic 24 99 cellar 13
-  Console.print("{replaced.lane_a()}")  // [11, 12]
+  Console.print("Replaced: {replaced.lane_a()}")
 
   faulty = record.filter_a(reading => reading < 50)  // attic 24 cellar 13
-  Console.print("{faulty}")  // [99]
+  Console.print("Faulty: {faulty}")
+  Console.print("Left: {record.lane_a()}")
 }
+```
+
+It prints this:
+
+```text
+Replaced: [11, 12]
+Faulty: [99]
+Left: [24, 13]
 ```
 
 Unlike a List's `filter`, `filter_a` edits the sequence, and returns the items that *fail*. It asks about each item of its lane once, first to last, before it changes anything. If it removes any, it needs room for a second copy of that lane while it runs.
@@ -116,38 +153,59 @@ fn main() {
   while record.size() > 10 { record.remove(record.size() - 1) }  // It still has room for 500,000.
 
   record = record.cut(0, record.size())  // Now it has room for about ten.
-  Console.print("{record.size()}")  // 10
+  Console.print("{record.size()} items")
 }
 ```
 
+It prints this:
+
+```text
+10 items
+```
+
 ## Speed
-bench/main.stet times the package beside a plain list of variants. Build it with `stet build bench/main.stet -o tmp/bench`, and run `tmp/bench 1000000`. With a million items of 4 to 32 bytes in random order, one run gave:
+All these times were measured on one machine, a 2.7 GHz Intel Xeon with four virtual cores and AVX-512. Each is the median of five runs with a million items. That machine's speed varies by a third or so from run to run, so don't read much into small differences.
+
+To repeat one, build its file, as in `stet build bench/main.stet -o tmp/bench`, and give it the number of items, as in `tmp/bench 1000000`.
+
+bench/main.stet times the package beside a plain list of variants. Its items have 4 to 32 bytes and come in random order, with three common kinds and a rare one.
 
 | | Lanes | Plain list |
 |-|-:|-:|
-| Add up one lane | 0.04 ms | 4 ms |
-| Insert and remove in the middle | 0.05 ms | 1.5 ms |
-| Find the latest item of a rare kind | 14 ns | 13,000 ns |
-| Position to index, and index to position | 10 ns and 28 ns | Needs a scan |
-| Read at a random position | 20 ns | 12 ns |
-| Count the batches, when most have one item | 5.6 ms | 1.9 ms |
+| Add up one lane | 0.11 ms | 9.5 ms |
+| Insert and remove in the middle | 0.07 ms | 3.4 ms |
+| Find the latest item of the rare kind | 14 ns | 41,000 ns |
+| Translate a position to its index | 11 ns | Needs a scan |
+| Translate an index to its position | 27 ns | Needs a scan |
+| Read at a random position | 16 ns | 12 ns |
+| Count the batches, when most have one item | 5.1 ms | 7.1 ms |
+| Count them with `batches_without`, hiding nothing | 11 ms | 6.2 ms |
+| Count them with one common kind hidden | 4.2 ms | 12 ms |
+| Count them with all three common kinds hidden | 0.015 ms | 5.7 ms |
 
-It times the walk with kinds hidden too. On a slower machine, where the ordinary walk of those million items took 10 ms, it took 20 ms with nothing hidden, 8 ms with one of the three common kinds hidden, and 0.04 ms with all three hidden. So a batch costs about twice what it does in `batches()`, and hidden items cost very little.
+Hidden items cost very little, but **a batch costs about two to five times as much in `batches_without` as in `batches()`,** so use `batches()` when there's nothing to hide. The gap is widest when the kinds come in strict turn, where `batches()` is at its fastest. bench/walks/main.stet times one batch of each walk, with nothing hidden.
 
-bench/drawing/main.stet times a whole job: a drawing list that's edited, searched and walked in each frame. Build it the same way, and give it `1000000 100 100000`. On the same machine those 100 frames take about 1.9 s and 22.5 MB. Nearly half of that time goes on moving a lane's later items for an insert or a removal, which is the price of lending each lane as one slice. The tags take 0.4 MB of the memory, and about 600 bytes in even the shortest sequence.
+| The order of the kinds | `batches()` | `batches_without([])` |
+|-|-:|-:|
+| Two in strict turn | 4.0 ns | 13 ns |
+| Three in strict turn | 3.5 ns | 15 ns |
+| Three at random | 8.9 ns | 22 ns |
+| Three in runs of 100 | 10 ns | 18 ns |
 
-bench/bulk/main.stet times the bulk edits, and takes the number of items too. With a million rectangles, labels and colors, on a slower machine than the one above, one run gave:
+bench/bulk/main.stet times the bulk edits, on a list of rectangles, labels and colors.
 
 | | Bulk edit | Copying out and rebuilding |
 |-|-:|-:|
-| Cut 10,000 from the middle | 2 ms | 45 ms |
-| Cut the oldest 10,000 | 4 ms | 49 ms |
-| Paste 10,000 in the middle | 2 ms | 51 ms |
-| Splice 10,000 over as many in the middle | 5 ms | 44 ms |
-| Filter out 75,000 of the 750,000 rectangles | 14 ms | 43 ms |
-| Filter out all of them | 31 ms | 33 ms |
+| Cut 10,000 from the middle | 1.5 ms | 26 ms |
+| Cut the oldest 10,000 | 3.5 ms | 30 ms |
+| Paste 10,000 in the middle | 1.5 ms | 30 ms |
+| Splice 10,000 over as many in the middle | 2.6 ms | 24 ms |
+| Filter out 75,000 of the 750,000 rectangles | 7.8 ms | 32 ms |
+| Filter out all of them | 20 ms | 23 ms |
 
-Pasting a piece of ten items at the end, or cutting one off, takes under 0.4 microseconds, whether the sequence grows to ten thousand items or to ten million.
+Pasting a piece of ten items at the end, or cutting one off, takes about 0.15 microseconds, whether the sequence grows to ten thousand items or to ten million.
+
+bench/drawing/main.stet times a whole job, in which a drawing list is edited, searched and walked in each frame. Give it `1000000 100 100000`, which are the numbers of items, of frames, and of lookups of each sort in a frame. Those 100 frames take about 3.5 s and 22.5 MB. Two thirds of that time goes on inserts and removals, which have to move a lane's later items. That's the price of lending each lane as one slice. The tags take 0.4 MB of the memory, and about 600 bytes in even the shortest sequence.
 
 ## What's proved
 These rules compare a sequence with a plain list of variants that has had the same edits. They hold after any of the edits below, and for a sequence that a cut or a splice returns. They're proved for three sets of item types, and not for every type, as the limits after them explain.
@@ -173,12 +231,26 @@ The proofs go down to the bit operations on the tags, and have these limits:
 ## What's only tested
 - A sequence works as a key of a Map or a Set. The `==` that this rests on is proved, but the hashing isn't.
 - A filter's test is asked once about each item of its lane, in order, and about nothing else. A test that has effects, such as counting its calls, has each of its answers followed.
-- The times of the bulk edits, and of a walk with kinds hidden. test/growth.sh makes millions of edits at the end of ten million items, some large ones elsewhere, and three such walks, under a limit on CPU time.
-- How much memory a sequence holds after a cut or a splice. tests/memory.tests compares its bytes with those of one built afresh, and test/memory.sh keeps hundreds of records that it has cut down from 500,000 items. Both measure native code.
+- The times of the bulk edits, and of a walk with kinds hidden, grow no faster than the table of calls says. test/growth.sh makes millions of edits at the end of ten million items, some large ones elsewhere, and three such walks. Each trial has a limit on its CPU time.
+- A cut or a splice gives memory back as described above. tests/memory.tests compares its bytes with those of one built afresh, and test/memory.sh keeps hundreds of records that it has cut down from 500,000 items. Both measure native code.
 - A position or a range that's out of bounds panics before the call changes anything. That's checked at run time, on every call.
 - An item that can't be copied is dropped exactly once, no bulk edit or walk drops one, and a refused lane drops only its own items.
 - The compiler refuses to resize a lent lane, to edit a sequence during a walk, or to make an item for an unused lane (test/misuse.sh).
-- The wording of `WrongLength`'s message.
+- `WrongLength`'s message names the lane and gives both lengths.
+- The examples above print what this page says (test/readme.sh).
 - Released builds give the right answers, with AVX-512 and without. test/shapes.sh compares their reads, searches, walks, inserts, removals and bulk edits with a plain list, on up to two million items, with runs and gaps of more than 65,536. test/importer.sh checks the drawing load's checksum. A machine only runs the vector instructions that it has.
 
 Generated tests also compare the proved calls with a plain list.
+
+## Working on the package
+Run `stet test` as you work. Before a change lands, `stet prove --thorough` and `stet test --thorough --scripts` have to pass. NOTES.md has the rules that every change must keep.
+
+| Where | What's there |
+|-|-|
+| mixed.stet and lanes/ | These are the module that users import. mixed.stet has the types, and lanes/ has a file for each group of calls, and one for the terms that their claims use. |
+| tags.stet, counts.stet and block.stet | These private modules store the overall order. Their own tests are beside them. |
+| proved.stet and proved_types.stet | The first has the laws that can't be stated on one call. The second has every call and law proved for the three sets of item types. |
+| proofs/ | This has the lemmas, the searches that the prover saved, and a program that has the calls proved not to panic. |
+| tests/ | This has the tests that are written in Stet. `stet test` runs its .tests files, and tests/helpers has what they share. Each of its other folders is a program for the script of the same name in test/. |
+| test/ | This has shell scripts, for what only a built program or a separate project can show. `stet test --scripts` runs them, and only looks for them in a folder of this name. |
+| bench/ and demo/ | These have the benchmarks above, and the longer example. |
