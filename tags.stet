@@ -227,7 +227,6 @@ pub fn Tags.push(edit self, kind: Kind) {
   @blocks[@size / width].set_spare(@size % width, kind)
   prove blocks_hold(@blocks, now)
   @size += 1
-  proof read_back(@blocks, now)
   add_block_if_full(edit @blocks, edit @counts, @size)
 }
 
@@ -242,7 +241,6 @@ inline fn add_block_if_full(edit blocks: List<Block>, edit counts: Counts, size:
   claim all_hold(blocks, counts, kinds) and kinds_in(blocks, size) == kinds
 
   if size % width == 0 { add_block(edit blocks, edit counts) }
-  proof read_back(blocks, kinds)
 }
 
 // Adds an empty block after a full one.
@@ -373,14 +371,13 @@ inline fn Tags.position_from(self, start: Int, kind: Kind, index: Int) -> Int {
   var number = start / width
   proof counts_grow(@kinds(), kind, number * width, start)
   while number + 1 < @counts.size and @counts.before(kind, number + 1) <= index {
+    // The tag is in this block or a later one.
     invariant 0 <= number < @counts.size and @counts.of(kind)[number] <= index
 
     number += 1
   }
 
-  position = @position_in_block(@blocks[number], number, kind, index - @counts.before(kind, number))
-  proof if position < start { counts_grow(@kinds(), kind, position + 1, start) }
-  position
+  @position_in_block(@blocks[number], number, kind, index - @counts.before(kind, number))
 }
 
 fn Tags.slice(self, start: Int, end: Int) -> Tags {
